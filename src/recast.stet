@@ -1,0 +1,156 @@
+// Recasts one region's table for one year into the new codes.
+import ./evidence { Crosswalk }
+import ./figures { Count, Figure, Gap }
+import ./shares { Basis, Shares }
+
+// A figure for each old code. The sum of its published counts has to fit in an Int.
+pub type OldTable = Map<Text, Figure>
+
+// What a new code has received from its old codes.
+pub type Cell {
+  pub readonly known: Count? = none,  // The sum of the parts from published counts, if it has any.
+  pub readonly basis: Basis = :direct,  // The weakest basis of those parts.
+  pub readonly gap: Gap? = none,  // Set if one of its old codes has no published count.
+}
+
+pub data NewTable {
+  cells: Map<Text, Cell>,         // By new code.
+  unassigned: Map<Text, Figure>,  // By old code.
+}
+
+// The new code's figure, which nobody knows if any part of it is unknown.
+pub fn Cell.count(self) -> Count? {
+  claim if @gap is none { result == @known } else { result is none }
+
+  if @gap is none { @known } else { none }
+}
+
+// The part that is known of a figure that isn't.
+pub fn Cell.partial(self) -> Count? {
+  claim (result else 0) + (@count() else 0) == (@known else 0)
+
+  if @gap is none { none } else { @known }
+}
+
+fn Cell.add_part(edit self, part: Count, basis: Basis) {
+  @known = (@known else 0) + part
+  if Int(basis) > Int(@basis) { @basis = basis }
+}
+
+// A cell that has both kinds of gap is marked as withheld.
+fn Cell.add_gap(edit self, gap: Gap) {
+  if @gap != :withheld { @gap = gap }
+}
+
+spec fn known_sum(cells: Map<Text, Cell>) -> Int { cells.values().sum(cell => cell.known else 0) }
+
+spec fn published(figure: Figure) -> Int {
+  if figure is :published(count) { count } else { 0 }
+}
+
+spec fn published_sum(figures: Map<Text, Figure>) -> Int { figures.values().sum(published) }
+
+spec fn is_estimated(cells: Map<Text, Cell>, new_code: Text) -> Bool {
+  cells.get(new_code) is some(cell) and cell.basis.is_estimate
+}
+
+spec fn has_gap(cells: Map<Text, Cell>, new_code: Text) -> Bool {
+  cells.get(new_code) is some(cell) and cell.gap is not none
+}
+
+spec fn keeps_marks(before: Map<Text, Cell>, after: Map<Text, Cell>) -> Bool {
+  every new_code: Text {
+    (not is_estimated(before, new_code) or is_estimated(after, new_code))
+      and (not has_gap(before, new_code) or has_gap(after, new_code))
+  }
+}
+
+// Whether each new code that an old figure flows to has the mark that it calls for.
+spec fn is_marked(cells: Map<Text, Cell>, figure: Figure, shares: Shares) -> Bool {
+  every flow in shares.flows {
+    if figure is :published(_) {
+      not shares.basis.is_estimate or is_estimated(cells, flow.new_code)
+    } else {
+      has_gap(cells, flow.new_code)
+    }
+  }
+}
+
+fn distribute(edit cells: Map<Text, Cell>, figure: Figure, shares: Shares) {
+  claim known_sum(cells) == known_sum(old cells) + published(figure)
+  claim keeps_marks(old cells, cells)
+  claim is_marked(cells, figure, shares)
+
+  match figure {
+    :published(count) => {
+      parts = shares.split(count)
+      for at, flow in shares.flows {
+        // A part that rounds to 0 is added too, since that 0 is an estimate.
+        cells.get_or_insert(flow.new_code, Cell {}).add_part(parts[at], shares.basis)
+      }
+    }
+    :unknown(gap) => for flow in shares.flows {
+      cells.get_or_insert(flow.new_code, Cell {}).add_gap(gap)
+    }
+  }
+}
+
+pub fn recast(table: OldTable, crosswalk: Crosswalk) -> NewTable {
+  // No business is lost or invented.
+  claim known_sum(result.cells) + published_sum(result.unassigned) == published_sum(table)
+
+  // Any figure that relies on a split is an estimate.
+  claim every old_code, shares in crosswalk {
+    if shares.flows.size > 1 and table.get(old_code) is some(:published(_)) {
+      every flow in shares.flows { is_estimated(result.cells, flow.new_code) }
+    }
+  }
+
+  // A figure that's missing, withheld or not in the table leaves a gap wherever it could have gone.
+  claim every old_code, shares in crosswalk {
+    if table.get(old_code) is not some(:published(_)) {
+      every flow in shares.flows { has_gap(result.cells, flow.new_code) }
+    }
+  }
+
+  // Just the old codes that have no shares are unassigned, and their figures are unchanged.
+  claim every old_code: Text {
+    result.unassigned.get(old_code)
+      == if crosswalk.has(old_code) { none } else { table.get(old_code) }
+  }
+
+  var cells = Map<Text, Cell>(), unassigned = Map<Text, Figure>()
+  for old_code, figure in table {
+    invariant known_sum(cells)
+        + published_sum(unassigned)
+        + _rest.entry_list().sum(entry => published(entry.value))
+      == published_sum(table)
+    invariant every code: Text {
+      unassigned.get(code)
+        == if crosswalk.has(code) or _rest.has(code) { none } else { table.get(code) }
+    }
+
+    invariant every code, shares in crosswalk {
+      if table.has(code) and not _rest.has(code) { is_marked(cells, table[code], shares) }
+    }
+
+    if crosswalk.get(old_code) is some(shares) {
+      distribute(edit cells, figure, shares)
+    } else {
+      unassigned[old_code] = figure
+    }
+  }
+
+  for old_code, shares in crosswalk {
+    invariant known_sum(cells) + published_sum(unassigned) == published_sum(table)
+    invariant every code, its_shares in crosswalk {
+      if table.has(code) or not _rest.has(code) {
+        is_marked(cells, table.get(code) else :unknown(:missing), its_shares)
+      }
+    }
+
+    if not table.has(old_code) { distribute(edit cells, :unknown(:missing), shares) }
+  }
+
+  NewTable { cells, unassigned }
+}
