@@ -1,0 +1,41 @@
+// Reads the year of records that were coded both ways.
+import ./evidence { Evidence, TooManyRecords }
+import ./sheet { Sheet }
+
+// A row is one business, unless there's a count column. A count that's missing or withheld is a
+// mistake here, since the shares would treat it as zero.
+pub fn read_evidence(text: Str) -> Evidence {
+  var rows = Sheet.open(text)
+  region = rows.column("region")
+  old_code = rows.column("old_code")
+  new_code = rows.column("new_code")
+  count = rows.optional_column("count")
+  year = rows.optional_column("year")
+
+  var evidence = Evidence.new(), first_year: Int? = none
+  while rows.next() {
+    // A second year would count the same businesses twice, and make thin evidence look firm.
+    if year is some(column) {
+      this_year = rows.whole_number(column)
+      if first_year is some(first) and first != this_year {
+        fail rows.mistake(
+          "the records have to be of one year, and not both {first} and {this_year}"
+        )
+      }
+
+      first_year = this_year
+    }
+
+    records = if count is some(column) { rows.whole_number(column) } else { 1 }
+    evidence.add(
+      rows.name(region),
+      rows.name(old_code),
+      rows.name(new_code),
+      records,
+    ) catch TooManyRecords(_) {
+      fail rows.mistake("the counts add up to more than {Int.max_value()}")
+    }
+  }
+
+  evidence
+}

@@ -1,0 +1,44 @@
+import ./sheet { Mistake }
+
+fn records_of_52(text: Str) -> List<Int> {
+  read_evidence(text).crosswalk("North", 1)["52"].flows.map(flow => flow.records)
+}
+
+fn mistake_in(text: Str) -> Text {
+  _ = read_evidence(text) catch e { return "{e.line}: {e.message}" }
+  "none"
+}
+
+test "each row is one business" {
+  text = "id,region,old_code,new_code\n1,North,52,47\n2,North,52,95\n3,North,52,47\n"
+  expect records_of_52(text) == [2, 1]
+}
+
+test "a count column stands for several businesses" {
+  text = "region,year,old_code,new_code,count\nNorth,2008,52,47,30\nNorth,2008,52,95,4\n"
+  expect records_of_52(text) == [30, 4]
+}
+
+test "a spreadsheet's export is read" {
+  text =
+    "\u{feff}New_Code, Old_Code ,REGION\r\n\"47\", 52,North\u{a0}\r\n\r\n95,52,\"South, West\"\r\n"
+  expect records_of_52(text) == [1, 0]
+}
+
+test "a count that isn't known is refused" {
+  count = each("", "x", "..", "-1")
+  expect mistake_in("region,old_code,new_code,count\nNorth,52,47,{count}\n")
+    == "2: the count \"{count}\" isn't a whole number"
+}
+
+test "other mistakes are refused, with their lines" {
+  expect mistake_in("") == "1: there's no column called \"region\""
+  expect mistake_in("region,old_code\n") == "1: there's no column called \"new_code\""
+  expect mistake_in("region,old_code,new_code\nN,52,47\nN,52, \n") == "3: the new_code is blank"
+  expect mistake_in("region,old_code,new_code,year\nN,52,47,2008\nN,52,47,2009\n")
+    == "3: the records have to be of one year, and not both 2008 and 2009"
+  expect mistake_in("region,old_code,new_code,count\nN,1,1,9223372036854775807\nS,2,2,1\n")
+    == "3: the counts add up to more than 9223372036854775807"
+  expect read_evidence("region,old_code,new_code\nN,52\n") fails Mistake { line: 2, .. }
+  expect read_evidence("region,old_code,new_code,Region\n") fails Mistake { line: 1, .. }
+}

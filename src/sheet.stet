@@ -1,0 +1,58 @@
+// Reads a CSV file whose first row names its columns, and says where any mistake is.
+import csv
+import unicode
+
+pub data Mistake { line: Int, message: Text }
+
+pub type Sheet { reader: csv.Reader }
+
+pub type Column { name: Text, position: Size }
+
+fn syntax_mistake(error: csv.ParseError) -> Mistake {
+  Mistake { line: error.line, message: "{error.kind.message()}" }
+}
+
+pub fn Sheet.open(text: Str) -> Sheet {
+  var reader = csv.named_reader(text, ',') catch e { fail syntax_mistake(e) }
+  reader.rename_columns(name => unicode.trim(name).lower_ascii()) catch e { fail syntax_mistake(e) }
+  Sheet { reader }
+}
+
+pub fn Sheet.optional_column(self, name: Str) -> Column? {
+  Column { name, position: try @reader.names.find_where(each_name => each_name == name) }
+}
+
+pub fn Sheet.column(self, name: Str) -> Column {
+  @optional_column(name) else fail @mistake("there's no column called \"{name}\"")
+}
+
+// Moves to the next row, and returns false if there's none.
+pub fn Sheet.next(edit self) -> Bool {
+  @reader.next() catch e { fail syntax_mistake(e) }
+}
+
+pub fn Sheet.mistake(self, message: Str) -> Mistake { Mistake { line: @reader.line, message } }
+
+// Reports that the current row's cell isn't what's `expected`.
+pub fn Sheet.bad_cell(self, column: Column, expected: Str) -> Mistake {
+  @mistake("the {column.name} \"{@cell(column)}\" isn't {expected}")
+}
+
+pub fn Sheet.cell(self, column: Column) -> Str {
+  from self
+
+  unicode.trim(@reader.row[column.position])
+}
+
+// Reads a region or a code.
+pub fn Sheet.name(self, column: Column) -> Str {
+  from self
+
+  name = @cell(column)
+  if name.is_empty() { fail @mistake("the {column.name} is blank") }
+  name
+}
+
+pub fn Sheet.whole_number(self, column: Column) -> Int {
+  @cell(column).parse_digits(10) else fail @bad_cell(column, "a whole number")
+}
