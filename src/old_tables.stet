@@ -1,0 +1,41 @@
+// The historical tables, gathered from any number of files, with one for each region and year.
+import ./figures { Count, parse_figure }
+import ./recast { OldTable }
+import ./sheet { Sheet }
+
+pub type YearTable {
+  pub readonly figures: OldTable = Map(),
+  total: Count = 0,  // No sum of the table's counts can overflow as long as this doesn't.
+}
+
+pub type OldTables { pub readonly by_region: Map<Text, Map<Int, YearTable>> = Map() }
+
+pub fn OldTables.new() -> OldTables { OldTables {} }
+
+pub fn OldTables.add_file(edit self, text: Str) {
+  var rows = Sheet.open(text)
+  region_column = rows.column("region")
+  year_column = rows.column("year")
+  code_column = rows.column("old_code")
+  count_column = rows.column("count")
+
+  while rows.next() {
+    region = rows.name(region_column)
+    year = rows.whole_number(year_column)
+    code = rows.name(code_column)
+    figure = parse_figure(rows.cell(count_column))
+      else fail rows.bad_cell(count_column, "a whole number, or a mark for missing or withheld")
+
+    edit table = @by_region.get_or_insert(region, Map()).get_or_insert(year, YearTable {})
+    if table.figures.has(code) {
+      fail rows.mistake("{region} already has a figure for {code} in {year}")
+    }
+
+    if figure is :published(count) {
+      table.total = table.total.checked_add(count)
+        else fail rows.mistake("{region}'s counts in {year} add up to more than {Int.max_value()}")
+    }
+
+    table.figures[code] = figure
+  }
+}
