@@ -1,1 +1,99 @@
-fn main() {}
+// The command line, and all reading and writing of files.
+import cli
+import io
+import system
+import ./dual_file { read_evidence }
+import ./evidence { Evidence }
+import ./old_tables { OldTables }
+import ./series { write_series }
+import ./shares { MinRecords }
+import ./sheet { Mistake }
+
+// Recasts business counts into a revised industry classification.
+type Command =
+  // recast old tables, with columns region,year,old_code,count
+  | series(tables: TableFiles, Options)
+
+type TableFiles = List<cli.File> where it.size > 0
+
+data Options {
+  dual: cli.File,                // records coded both ways, with columns region,old_code,new_code
+  min_records: MinRecords = 10,  // fewer records of an old code than this are thin evidence
+  out: cli.File?,                // write here, and not to standard output
+}
+
+Command is cli.Cli
+Options is cli.Cli { dual as "-d --dual", out as "-o --out" }
+
+type Failure = bad_input(Text) | cannot_start(Text) | cannot_write(Text)
+
+fn read_input(file: cli.File) -> Text {
+  io.read_text(file.path()) catch e {
+    fail if e.reason is :not_utf8 { Failure.bad_input("{e}") } else { Failure.cannot_start("{e}") }
+  }
+}
+
+fn mistake_in(file: cli.File, mistake: Mistake) -> Failure {
+  :bad_input("{file.text()}:{mistake.line}: {mistake.message}")
+}
+
+fn load_evidence(file: cli.File) -> Evidence {
+  text = read_input(file)
+  read_evidence(text) catch mistake { fail mistake_in(file, mistake) }
+}
+
+fn load_tables(files: [cli.File]) -> OldTables {
+  var tables = OldTables.new()
+  for file in files {
+    text = read_input(file)
+    tables.add_file(text) catch mistake { fail mistake_in(file, mistake) }
+  }
+
+  tables
+}
+
+fn refuse_to_overwrite(inputs: [cli.File], out: cli.File?) {
+  output = out else return
+  for input in inputs {
+    is_same = io.is_same_file(input.path(), output.path()) catch e {
+      fail Failure.cannot_start("{e}")
+    }
+
+    if is_same {
+      fail Failure.cannot_start("--out would overwrite the input {input.text()}")
+    }
+  }
+}
+
+fn run_series(table_files: [cli.File], options: Options) {
+  refuse_to_overwrite(table_files + [options.dual], options.out)
+  evidence = load_evidence(options.dual)
+  tables = load_tables(table_files)
+  io.save_or_print(
+    options.out?.path(),
+    add => write_series(tables, evidence, options.min_records, add),
+  ) catch e {
+    fail Failure.cannot_write("{e}")
+  }
+}
+
+fn report_error(exit_code: u8, message: Str) -> u8 {
+  io.report(exit_code, "recast: {system.unquoted_line(message)}")
+}
+
+fn main() -> u8 {
+  command = cli.read<Command>("recast", reject_repeats: true) catch e { return cli.report(e) }
+  {
+    match command {
+      :series(tables, options) => run_series(tables, options)
+    }
+  } catch failure {
+    return match failure {
+      :bad_input(message) => report_error(1, message)
+      :cannot_start(message) => report_error(2, message)
+      :cannot_write(message) => report_error(3, message)
+    }
+  }
+
+  0
+}

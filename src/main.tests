@@ -1,0 +1,108 @@
+// These tests run the real main on a simulated machine.
+import server/scenarios {
+  CommandResult, check_all_or_nothing, check_concurrent, read_file, run_command, write_file,
+}
+
+// Old code 15 goes one way and 52 splits. Only North has enough records of 52 for its own shares.
+const dual = """
+  region,old_code,new_code,count
+  North,15,10,12
+  North,52,47,9
+  North,52,95,3
+  South,52,47,1
+  South,52,95,3
+  South,55,47,10
+
+  """
+
+const old_rows = """
+  region,year,old_code,count
+  South,1990,52,10
+  South,1990,55,x
+  North,1990,99,4
+  North,1990,52,10
+  North,1990,55,5
+  North,1990,15,20
+
+  """
+
+const header = "region,year,new_code,count,quality,partial_count,basis,unassigned_old_code\n"
+
+const expected_series = header + """
+  North,1990,10,20,exact,,direct,
+  North,1990,47,13,estimated,,regional,
+  North,1990,95,2,estimated,,regional,
+  North,1990,,4,exact,,unassigned,99
+  South,1990,10,,missing,,,
+  South,1990,47,,withheld+estimated,6,national,
+  South,1990,95,4,estimated,,national,
+
+  """
+
+fn with_tool(scene: fn()) {
+  files: [(Str, [u8]); 3] = [("dual", dual), ("old", old_rows), ("new", "earlier")]
+  scenarios.run(main, autostart: false, files: files, scene)
+}
+
+fn failure(exit_code: u8, message: Str) -> CommandResult {
+  CommandResult { exit_code, stderr: "recast: {message}\n" }
+}
+
+test "the series is printed, or saved" with scenarios {
+  with_tool(() => {
+    expect run_command("series --dual dual old") == CommandResult { stdout: expected_series }
+    expect run_command("series -d dual old -o new") == CommandResult {}
+    expect read_file("new") == expected_series
+  })
+}
+
+test "--min-records decides whose shares are used" with scenarios {
+  with_tool(() => {
+    output = run_command("series -d dual old --min-records 4").stdout
+    expect output.contains("South,1990,95,7,estimated,,regional,\n")
+    expect run_command("series -d dual old --min-records 0").exit_code == 2
+  })
+}
+
+test "a name with a comma is quoted" with scenarios {
+  with_tool(() => {
+    write_file("old", "region,year,old_code,count\n\"Isles, The\",1990,15,1\n")
+    expect run_command("series -d dual old").stdout.contains("\n\"Isles, The\",1990,10,1,exact,")
+  })
+}
+
+test "a run that fails says why, and leaves the output as it was" with scenarios {
+  with_tool(() => {
+    write_file("latin1", [0xe9])
+    expect run_command("series -d dual old old -o new")
+      == failure(1, "old:2: South already has a figure for 52 in 1990")
+    expect run_command("series -d old old -o new")
+      == failure(1, "old:1: there's no column called \"new_code\"")
+    expect run_command("series -d dual latin1 -o new").exit_code == 1
+    expect run_command("series -d dual lost -o new")
+      == failure(2, "\"lost\": no such file or folder")
+    expect run_command("series -d dual -o new").exit_code == 2
+    expect run_command("series -d dual -d old old -o new").exit_code == 2
+    expect run_command("series -d dual old -o lost/new").exit_code == 3
+    expect read_file("new") == "earlier"
+  })
+}
+
+test "an input is never overwritten" with scenarios {
+  input = each("dual", "old")
+  with_tool(() => {
+    expect run_command("series -d dual old -o ./{input}")
+      == failure(2, "--out would overwrite the input {input}")
+    expect read_file("dual") == dual and read_file("old") == old_rows
+  })
+}
+
+test "whatever fails, the output is the old one or the new one" with scenarios {
+  with_tool(() => check_all_or_nothing("series -d dual old -o new"))
+}
+
+test "two runs that save to one file act as if one ran after the other" with scenarios {
+  with_tool(() => {
+    check_concurrent("series -d dual old -o new", "series -d dual old -o new --min-records 4")
+  })
+}
