@@ -5,6 +5,7 @@ import system
 import ./dual_file { read_evidence }
 import ./evidence { Evidence }
 import ./old_tables { OldTables }
+import ./report { Report }
 import ./series { write_series }
 import ./shares { MinRecords }
 import ./sheet { Mistake }
@@ -69,12 +70,15 @@ fn run_series(table_files: [cli.File], options: Options) {
   refuse_to_overwrite(table_files + [options.dual], options.out)
   evidence = load_evidence(options.dual)
   tables = load_tables(table_files)
+  var report = Report.new()
   io.save_or_print(
     options.out?.path(),
-    add => write_series(tables, evidence, options.min_records, add),
+    add => write_series(tables, evidence, options.min_records, edit report, add),
   ) catch e {
     fail Failure.cannot_write("{e}")
   }
+
+  for line in report.lines() { Log.line("recast: {system.unquoted_line(line)}") }
 }
 
 fn report_error(exit_code: u8, message: Str) -> u8 {

@@ -39,6 +39,12 @@ const expected_series = header + """
 
   """
 
+const expected_report = """
+  recast: old code 99 has no dual-coded records. Unassigned: 4 in 1 table
+  recast: figures that have no row count as missing: 1, such as 15 in South in 1990
+
+  """
+
 fn with_tool(scene: fn()) {
   files: [(Str, [u8]); 3] = [("dual", dual), ("old", old_rows), ("new", "earlier")]
   scenarios.run(main, autostart: false, files: files, scene)
@@ -50,8 +56,9 @@ fn failure(exit_code: u8, message: Str) -> CommandResult {
 
 test "the series is printed, or saved" with scenarios {
   with_tool(() => {
-    expect run_command("series --dual dual old") == CommandResult { stdout: expected_series }
-    expect run_command("series -d dual old -o new") == CommandResult {}
+    expect run_command("series --dual dual old")
+      == CommandResult { stdout: expected_series, stderr: expected_report }
+    expect run_command("series -d dual old -o new") == CommandResult { stderr: expected_report }
     expect read_file("new") == expected_series
   })
 }
@@ -61,6 +68,39 @@ test "--min-records decides whose shares are used" with scenarios {
     output = run_command("series -d dual old --min-records 4").stdout
     expect output.contains("South,1990,95,7,estimated,,regional,\n")
     expect run_command("series -d dual old --min-records 0").exit_code == 2
+  })
+}
+
+test "the report adds up what's unassigned, and never calls an unknown amount 0" with scenarios {
+  most = Int.max_value()
+  with_tool(() => {
+    write_file("dual", "region,old_code,new_code\n")
+    write_file(
+      "old",
+      """
+        region,year,old_code,count
+        West,1990,B,x
+        West,1990,A,{most}
+        West,1991,A,{most}
+        West,1992,A,..
+        """,
+    )
+
+    expect run_command("series -d dual old") == CommandResult {
+      stdout: header + """
+        West,1990,,{most},exact,,unassigned,A
+        West,1990,,,withheld,,unassigned,B
+        West,1991,,{most},exact,,unassigned,A
+        West,1992,,,missing,,unassigned,A
+
+        """,
+      stderr: """
+        recast: old code A has no dual-coded records. Unassigned: 18446744073709551614 in 2 tables, and an unknown number in 1 table
+        recast: old code B has no dual-coded records. Unassigned: an unknown number in 1 table
+        recast: region West has no dual-coded records, so it gets the national shares
+
+        """,
+    }
   })
 }
 

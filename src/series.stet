@@ -4,6 +4,7 @@ import ./evidence { Evidence }
 import ./figures { Count, Figure }
 import ./old_tables { OldTables }
 import ./recast { Cell, NewTable, recast }
+import ./report { Report }
 import ./shares { MinRecords }
 
 const header = "region,year,new_code,count,quality,partial_count,basis,unassigned_old_code\n"
@@ -55,14 +56,20 @@ pub fn write_series<E>(
   tables: OldTables,
   evidence: Evidence,
   min_records: MinRecords,
+  edit report: Report,
   add: fn([u8]) fails E,
 ) {
   add(header)
   for region in tables.by_region.keys().sorted() {
+    if not evidence.has_region(region) { report.note_region_without_records(region) }
     crosswalk = evidence.crosswalk(region, min_records)
     years = tables.by_region[region]
     for year in years.keys().sorted() {
-      add(table_rows(region, year, recast(years[year].figures, crosswalk)))
+      old_table = years[year].figures
+      new_table = recast(old_table, crosswalk)
+      report.note_absent_rows(region, year, old_table, crosswalk)
+      report.note_unassigned(new_table.unassigned)
+      add(table_rows(region, year, new_table))
     }
   }
 }
