@@ -32,6 +32,8 @@ pub fn Evidence.add(edit self, region: Str, old_code: Str, new_code: Str, record
   add_to(edit @by_region.get_or_insert(region, Map()), old_code, new_code, records)
 }
 
+pub fn Evidence.regions(self) -> List<Text> { @by_region.keys() }
+
 pub fn Evidence.has_region(self, region: Str) -> Bool { @by_region.has(region) }
 
 pub fn Evidence.crosswalk(self, region: Str, min_records: MinRecords) -> Crosswalk {

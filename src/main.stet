@@ -7,6 +7,7 @@ import ./evidence { Evidence }
 import ./old_tables { OldTables }
 import ./report { Report }
 import ./series { write_series }
+import ./share_list { write_shares }
 import ./shares { MinRecords }
 import ./sheet { Mistake }
 
@@ -14,6 +15,8 @@ import ./sheet { Mistake }
 type Command =
   // recast old tables, with columns region,year,old_code,count
   | series(tables: TableFiles, Options)
+  // list the shares that flow from each old code to the new ones
+  | shares(Options)
 
 type TableFiles = List<cli.File> where it.size > 0
 
@@ -81,6 +84,17 @@ fn run_series(table_files: [cli.File], options: Options) {
   for line in report.lines() { Log.line("recast: {system.unquoted_line(line)}") }
 }
 
+fn run_shares(options: Options) {
+  refuse_to_overwrite([options.dual], options.out)
+  evidence = load_evidence(options.dual)
+  io.save_or_print(
+    options.out?.path(),
+    add => write_shares(evidence, options.min_records, add),
+  ) catch e {
+    fail Failure.cannot_write("{e}")
+  }
+}
+
 fn report_error(exit_code: u8, message: Str) -> u8 {
   io.report(exit_code, "recast: {system.unquoted_line(message)}")
 }
@@ -90,6 +104,7 @@ fn main() -> u8 {
   {
     match command {
       :series(tables, options) => run_series(tables, options)
+      :shares(options) => run_shares(options)
     }
   } catch failure {
     return match failure {

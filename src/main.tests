@@ -104,6 +104,33 @@ test "the report adds up what's unassigned, and never calls an unknown amount 0"
   })
 }
 
+test "the shares are listed for the whole country, and then for each region" with scenarios {
+  expected = """
+    region,old_code,new_code,records,all_records,share,basis
+    ,15,10,12,12,1.0000,direct
+    ,52,47,10,16,0.6250,national
+    ,52,95,6,16,0.3750,national
+    ,55,47,10,10,1.0000,direct
+    North,15,10,12,12,1.0000,direct
+    North,52,47,9,12,0.7500,regional
+    North,52,95,3,12,0.2500,regional
+    North,55,47,10,10,1.0000,direct
+    South,15,10,12,12,1.0000,direct
+    South,52,47,10,16,0.6250,national
+    South,52,95,6,16,0.3750,national
+    South,55,47,10,10,1.0000,direct
+
+    """
+
+  with_tool(() => {
+    expect run_command("shares -d dual") == CommandResult { stdout: expected }
+    expect run_command("shares -d dual -o new") == CommandResult {}
+    expect read_file("new") == expected
+    expect run_command("shares -d dual -o dual")
+      == failure(2, "--out would overwrite the input dual")
+  })
+}
+
 test "a name with a comma is quoted" with scenarios {
   with_tool(() => {
     write_file("old", "region,year,old_code,count\n\"Isles, The\",1990,15,1\n")
