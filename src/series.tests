@@ -1,0 +1,201 @@
+// Takes generated CSV files through to the output, and compares it with a slow, plain model that
+// shares no code with the program.
+import ./dual_file { read_evidence }
+
+// There are few of each, so that rows often overlap. They're in the order of the output.
+type Region = east | west
+type OldCode = a | b | c
+type NewCode = p | q | r
+type Year = Int where 1990 <= it <= 1991
+type Few = Int where 0 <= it <= 6
+type Threshold = Int where 1 <= it <= 8
+type Entry = number(u16) | blank | withheld
+
+data Record { region: Region, from: OldCode, to: NewCode, count: Few }
+data Row { region: Region, year: Year, code: OldCode, entry: Entry }
+
+fn dual_text(records: [Record]) -> Text {
+  lines = records.map(r => "{r.region.name},{r.from.name},{r.to.name},{r.count}\n")
+  "region,old_code,new_code,count\n" + lines.join("")
+}
+
+fn table_text(rows: [Row]) -> Text {
+  var text = "region,year,old_code,count\n"
+  for row in rows {
+    cell: Text = match row.entry {
+      :number(count) => "{count}"
+      :blank => ""
+      :withheld => "x"
+    }
+
+    text.add("{row.region.name},{row.year},{row.code.name},{cell}\n")
+  }
+
+  text
+}
+
+fn run(dual: Str, old_rows: Str, min_records: MinRecords) -> Text {
+  var tables = OldTables.new(), report = Report.new(), output = List<u8>()
+  tables.add_file(old_rows)
+  write_series(tables, read_evidence(dual), min_records, edit report, bytes => output.extend(bytes))
+  output.into_text() else panic("the output is text")
+}
+
+// A repeated figure is refused, which old_tables.tests covers.
+fn without_repeats(rows: [Row]) -> List<Row> {
+  Map.of(rows, row => ((row.region, row.year, row.code), row)).values()
+}
+
+// The records that went from `code` to each new code.
+fn flows(records: [Record], code: OldCode) -> List<Int> {
+  NewCode.all.map(to => records.filter(r => r.from == code and r.to == to).sum(r => r.count))
+}
+
+// Hands out businesses one at a time after rounding down, each to the part that's owed the most.
+fn apportion(count: Int, weights: [Int]) -> List<Int> {
+  var parts = weights.map(weight => count * weight / weights.sum())
+  while parts.sum() < count {
+    var neediest = 0
+    for at in 1..parts.size {
+      owed = count * weights[at] - parts[at] * weights.sum()
+      if owed > count * weights[neediest] - parts[neediest] * weights.sum() { neediest = at }
+    }
+
+    parts[neediest] += 1
+  }
+
+  parts
+}
+
+// Returns a new code's cells from count to basis, or none if nothing flows to it.
+fn model_cells(
+  records: [Record],
+  region: Region,
+  table: [Row],
+  to: NewCode,
+  threshold: Int,
+) -> Text? {
+  var total = 0, bases = List<Text>(), gaps = List<Text>()
+  for code in OldCode.all {
+    national = flows(records, code)
+    regional = flows(records.filter(r => r.region == region), code)
+    if national[Int(to)] == 0 { continue }
+    match table.first_where(row => row.code == code)?.entry {
+      none | some(:blank) => gaps.push("missing")
+      some(:withheld) => gaps.push("withheld")
+      some(:number(count)) => {
+        is_local = regional.sum() >= threshold
+        total += apportion(count, if is_local { regional } else { national })[Int(to)]
+        if national.sum() < threshold { bases.push("thin") }
+        if national.count(weight => weight > 0) > 1 {
+          bases.push(if is_local { "regional" } else { "national" })
+        }
+
+        bases.push("direct")
+      }
+    }
+  }
+
+  weakest_first: List<Text> = ["thin", "national", "regional", "direct"]
+  basis = weakest_first.first_where(name => bases.has(name)) else ""
+  if gaps.is_empty() and bases.is_empty() { return none }
+  if gaps.is_empty() {
+    return "{total},{if basis == "direct" { "exact" } else { "estimated" }},,{basis}"
+  }
+
+  gap = if gaps.has("withheld") { "withheld" } else { "missing" }
+  if bases.is_empty() { return ",{gap},," }
+  ",{gap}{if basis == "direct" { "" } else { "+estimated" }},{total},{basis}"
+}
+
+fn model(records: [Record], rows: [Row], threshold: Int) -> Text {
+  var text = "region,year,new_code,count,quality,partial_count,basis,unassigned_old_code\n"
+  for region in Region.all {
+    for year in 1990..=1991 {
+      table = rows.filter(row => row.region == region and row.year == year)
+      if table.is_empty() { continue }
+      for to in NewCode.all {
+        cells = model_cells(records, region, table, to, threshold) else continue
+        text.add("{region.name},{year},{to.name},{cells},\n")
+      }
+
+      for row in table.sorted_by(row => Int(row.code)) {
+        if flows(records, row.code).sum() > 0 { continue }
+        cells: Text = match row.entry {
+          :number(count) => "{count},exact"
+          :blank => ",missing"
+          :withheld => ",withheld"
+        }
+
+        text.add("{region.name},{year},,{cells},,unassigned,{row.code.name}\n")
+      }
+    }
+  }
+
+  text
+}
+
+test "the output matches the model" (
+  records: List<Record>,
+  drawn: List<Row>,
+  threshold: Threshold,
+) {
+  rows = without_repeats(drawn)
+  expected = model(records, rows, threshold)
+  expect run(dual_text(records), table_text(rows), threshold) == expected
+  expect run(dual_text(records.reversed()), table_text(rows.reversed()), threshold) == expected
+}
+
+test "each table's written numbers add up to its old total" (
+  records: List<Record>,
+  drawn: List<Row>,
+  threshold: Threshold,
+) {
+  rows = without_repeats(drawn)
+  output = csv.rows(run(dual_text(records), table_text(rows), threshold), ',')
+  for region in Region.all {
+    for year in 1990..=1991 {
+      written = output.filter(cells => cells[0] == region.name and cells[1] == "{year}")
+      given = rows.filter(row => row.region == region and row.year == year)
+      expect written.sum(cells => (cells[3].to_int() else 0) + (cells[5].to_int() else 0))
+        == given.sum(row => if row.entry is :number(count) { Int(count) } else { 0 })
+    }
+  }
+}
+
+// If a count had taken an unknown figure for zero, it would change when that figure came to light.
+test "no count depends on a figure that isn't known" (
+  records: List<Record>,
+  drawn: List<Row>,
+  threshold: Threshold,
+  hidden: u16,
+) {
+  rows = without_repeats(drawn)
+  var revealed = List<Row>()
+  for row in rows {
+    for code in OldCode.all { revealed.push(Row { ..row, code, entry: :number(hidden) }) }
+  }
+
+  revealed.append(rows.filter(row => row.entry is :number(_)))
+  later = run(dual_text(records), table_text(without_repeats(revealed)), threshold).lines()
+  for cells in csv.rows(run(dual_text(records), table_text(rows), threshold), ',') {
+    if not cells[3].is_empty() { expect later.has(cells.join(",")) }
+  }
+}
+
+test "a damaged file is read or refused, and never ends in a panic" (
+  position: u16,
+  byte: u8?,
+  is_dual: Bool,
+) {
+  dual = "region,old_code,new_code,count,year\n\"N\",a,p,3,2008\nN,a,q,1,2008\n"
+  old_rows = "region,year,old_code,count\nN,1990,a,7\nN,1991,a,x\nN,1990,b,2\n"
+  var bytes = copy (if is_dual { dual } else { old_rows }).bytes
+  at = Int(position) % bytes.size
+  if byte is some(new_byte) { bytes[at] = new_byte } else { bytes.truncate(at) }
+  damaged = bytes.utf8_lossy()
+  _ = (if is_dual { run(damaged, old_rows, 2) } else { run(dual, damaged, 2) }) catch mistake {
+    expect mistake.line >= 1
+    return
+  }
+}
