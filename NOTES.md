@@ -24,3 +24,25 @@ SPEC.md leaves these open. Each has the answer that the program gives today.
 5. Each part of a split is a whole number, less than one business away from its exact share.
 6. A count is left unassigned only if no record shows where its code went, and it's always reported.
 7. A run that fails leaves the output file as it was, and no run overwrites one of its inputs.
+
+## Other rules
+- A split is rounded by largest remainder. A tie goes to the new code that sorts first, so the order
+  of the input never matters.
+- Every part of a split is an estimate, even a part that's 0, or a part of an old count of 0.
+- A new figure that has both a missing and a withheld part is marked as withheld.
+- Regions and codes are compared as text, without the spaces around them: 01.1, 1.1 and 1.10 are
+  three codes. Column names and the marks for missing and withheld can be in either case.
+- A year is a whole number. A region's year that has no rows at all has none in the output.
+- The output is sorted by region, year and code. Names are written as they came, with nothing added
+  to stop a spreadsheet from converting them.
+- The first mistake in a file stops the run before anything is written. These are mistakes:
+  - a blank region or code, or a figure that's given twice
+  - a count of `-`, which means zero in some tables and "not available" in others
+  - a count in the dual-coded records that's missing or withheld
+  - dual-coded records whose `year` column, if they have one, holds more than one year
+  - a table's counts, or all the records, adding up to more than 2^63 - 1
+- A dual-coded row with a count of 0 is no evidence of a flow.
+- The report also names each region that has no dual-coded records, and counts the figures that have
+  no row, since either can come from a name that's spelled in two ways.
+- `shares` lists the whole country first, with a blank region. It shows numbers of records however
+  small they are, so it may not be fit to publish.
