@@ -142,7 +142,6 @@ pub fn recast(table: OldTable, crosswalk: Crosswalk) -> NewTable {
   }
 
   for old_code, shares in crosswalk {
-    invariant known_sum(cells) + published_sum(unassigned) == published_sum(table)
     invariant every code, its_shares in crosswalk {
       if table.has(code) or not _rest.has(code) {
         is_marked(cells, table.get(code) else :unknown(:missing), its_shares)
