@@ -29,6 +29,9 @@ pub fn Cell.count(self) -> Count? {
 pub fn Cell.partial(self) -> Count? {
   claim (result else 0) + (@count() else 0) == (@known else 0)
 
+  // It's a number only if some part is known, so a 0 never stands for "nothing known".
+  claim (result is not none) == (@gap is not none and @known is not none)
+
   if @gap is none { none } else { @known }
 }
 

@@ -14,6 +14,8 @@ fn quality(cell: Cell) -> Text {
   claim (result == "exact") == (cell.gap is none and not cell.basis.is_estimate)
   claim cell.basis.is_estimate
     == (result == "estimated" or result == "missing+estimated" or result == "withheld+estimated")
+  claim (cell.gap == :missing) == (result == "missing" or result == "missing+estimated")
+  claim (cell.gap == :withheld) == (result == "withheld" or result == "withheld+estimated")
 
   match (cell.gap, cell.basis.is_estimate) {
     (none, false) => "exact"
