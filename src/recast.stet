@@ -12,6 +12,7 @@ pub type Cell {
   pub readonly basis: Basis = :direct,  // The weakest basis of those parts.
   pub readonly gap: Gap? = none,  // Set if one of its old codes has no published count.
 }
+  claim @known is not none or @basis is :direct
 
 pub data NewTable {
   cells: Map<Text, Cell>,         // By new code.
@@ -53,6 +54,37 @@ spec fn published(figure: Figure) -> Int {
 
 spec fn published_sum(figures: Map<Text, Figure>) -> Int { figures.values().sum(published) }
 
+// A code that has no row is missing.
+pub spec fn figure_of(table: OldTable, old_code: Text) -> Figure {
+  table.get(old_code) else :unknown(:missing)
+}
+
+// What an old figure can leave on the new codes that it flows to.
+pub spec type Mark =
+  | reached      // anything at all
+  | part(Basis)  // a part of a published count, on evidence that's at least this weak
+  | gap          // a figure that's missing or withheld
+  | withheld
+
+pub spec fn leaves_mark(figure: Figure, shares: Shares, mark: Mark) -> Bool {
+  match mark {
+    :reached => true
+    :part(basis) => figure is :published(_) and Int(shares.basis) >= Int(basis)
+    :gap => figure is :unknown(_)
+    :withheld => figure is :unknown(:withheld)
+  }
+}
+
+pub spec fn has_mark(cells: Map<Text, Cell>, new_code: Text, mark: Mark) -> Bool {
+  cell = cells.get(new_code) else return false
+  match mark {
+    :reached => true
+    :part(basis) => cell.known is not none and Int(cell.basis) >= Int(basis)
+    :gap => cell.gap is not none
+    :withheld => cell.gap == :withheld
+  }
+}
+
 spec fn is_estimated(cells: Map<Text, Cell>, new_code: Text) -> Bool {
   cells.get(new_code) is some(cell) and cell.basis.is_estimate
 }
@@ -61,38 +93,43 @@ spec fn has_gap(cells: Map<Text, Cell>, new_code: Text) -> Bool {
   cells.get(new_code) is some(cell) and cell.gap is not none
 }
 
-spec fn keeps_marks(before: Map<Text, Cell>, after: Map<Text, Cell>) -> Bool {
-  every new_code: Text {
-    (not is_estimated(before, new_code) or is_estimated(after, new_code))
-      and (not has_gap(before, new_code) or has_gap(after, new_code))
-  }
-}
-
-// Whether each new code that an old figure flows to has the mark that it calls for.
-spec fn is_marked(cells: Map<Text, Cell>, figure: Figure, shares: Shares) -> Bool {
-  every flow in shares.flows {
-    if figure is :published(_) {
-      not shares.basis.is_estimate or is_estimated(cells, flow.new_code)
-    } else {
-      has_gap(cells, flow.new_code)
-    }
-  }
-}
-
 fn distribute(edit cells: Map<Text, Cell>, figure: Figure, shares: Shares) {
   claim known_sum(cells) == known_sum(old cells) + published(figure)
-  claim keeps_marks(old cells, cells)
-  claim is_marked(cells, figure, shares)
+  claim every new_code: Text {
+    every mark: Mark {
+      has_mark(cells, new_code, mark)
+        == (has_mark(old cells, new_code, mark)
+          or (shares.reaches(new_code) and leaves_mark(figure, shares, mark)))
+    }
+  }
 
   match figure {
     :published(count) => {
       parts = shares.split(count)
       for at, flow in shares.flows {
+        invariant every new_code: Text {
+          every mark: Mark {
+            has_mark(cells, new_code, mark)
+              == (has_mark(old cells, new_code, mark)
+                or (leaves_mark(figure, shares, mark)
+                  and any i in 0..at { shares.flows[i].new_code == new_code }))
+          }
+        }
+
         // A part that rounds to 0 is added too, since that 0 is an estimate.
         cells.get_or_insert(flow.new_code, Cell {}).add_part(parts[at], shares.basis)
       }
     }
-    :unknown(gap) => for flow in shares.flows {
+    :unknown(gap) => for at, flow in shares.flows {
+      invariant every new_code: Text {
+        every mark: Mark {
+          has_mark(cells, new_code, mark)
+            == (has_mark(old cells, new_code, mark)
+              or (leaves_mark(figure, shares, mark)
+                and any i in 0..at { shares.flows[i].new_code == new_code }))
+        }
+      }
+
       cells.get_or_insert(flow.new_code, Cell {}).add_gap(gap)
     }
   }
@@ -102,9 +139,19 @@ pub fn recast(table: OldTable, crosswalk: Crosswalk) -> NewTable {
   // No business is lost or invented.
   claim known_sum(result.cells) + published_sum(result.unassigned) == published_sum(table)
 
-  // Any figure that relies on a split is an estimate.
+  // A new code has the marks of the old figures that flow to it, and no others.
+  claim every new_code: Text {
+    every mark: Mark {
+      has_mark(result.cells, new_code, mark) == any old_code, shares in crosswalk {
+        shares.reaches(new_code) and leaves_mark(figure_of(table, old_code), shares, mark)
+      }
+    }
+  }
+
+  // Any figure that relies on a split, or on thin evidence, is an estimate.
   claim every old_code, shares in crosswalk {
-    if shares.flows.size > 1 and table.get(old_code) is some(:published(_)) {
+    if (shares.flows.size > 1 or shares.basis is :thin)
+        and table.get(old_code) is some(:published(_)) {
       every flow in shares.flows { is_estimated(result.cells, flow.new_code) }
     }
   }
@@ -133,8 +180,15 @@ pub fn recast(table: OldTable, crosswalk: Crosswalk) -> NewTable {
         == if crosswalk.has(code) or _rest.has(code) { none } else { table.get(code) }
     }
 
-    invariant every code, shares in crosswalk {
-      if table.has(code) and not _rest.has(code) { is_marked(cells, table[code], shares) }
+    invariant every new_code: Text {
+      every mark: Mark {
+        has_mark(cells, new_code, mark) == any code, shares in crosswalk {
+          table.has(code)
+            and not _rest.has(code)
+            and shares.reaches(new_code)
+            and leaves_mark(figure_of(table, code), shares, mark)
+        }
+      }
     }
 
     if crosswalk.get(old_code) is some(shares) {
@@ -145,13 +199,27 @@ pub fn recast(table: OldTable, crosswalk: Crosswalk) -> NewTable {
   }
 
   for old_code, shares in crosswalk {
-    invariant every code, its_shares in crosswalk {
-      if table.has(code) or not _rest.has(code) {
-        is_marked(cells, table.get(code) else :unknown(:missing), its_shares)
+    invariant every new_code: Text {
+      every mark: Mark {
+        has_mark(cells, new_code, mark) == any code, its_shares in crosswalk {
+          (table.has(code) or not _rest.has(code))
+            and its_shares.reaches(new_code)
+            and leaves_mark(figure_of(table, code), its_shares, mark)
+        }
       }
     }
 
     if not table.has(old_code) { distribute(edit cells, :unknown(:missing), shares) }
+  }
+
+  prove every old_code, shares in crosswalk {
+    every flow in shares.flows {
+      shares.reaches(flow.new_code)
+        and (not leaves_mark(figure_of(table, old_code), shares, :gap)
+          or has_mark(cells, flow.new_code, :gap))
+        and (not leaves_mark(figure_of(table, old_code), shares, :part(:regional))
+          or has_mark(cells, flow.new_code, :part(:regional)))
+    }
   }
 
   NewTable { cells, unassigned }

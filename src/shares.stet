@@ -24,6 +24,10 @@ pub type Shares { pub readonly basis: Basis, pub readonly flows: List<Flow> }
   claim @flows.sum(flow => flow.records) > 0
   claim if @flows.size > 1 { @basis.is_estimate }
 
+pub spec fn Shares.reaches(self, new_code: Text) -> Bool {
+  any flow in @flows { flow.new_code == new_code }
+}
+
 fn choose_basis(national: Tally, regional: Tally, min_records: MinRecords) -> Basis {
   if national.values().sum() < min_records { return :thin }
   if national.size == 1 { return :direct }
