@@ -93,42 +93,75 @@ spec fn has_gap(cells: Map<Text, Cell>, new_code: Text) -> Bool {
   cells.get(new_code) is some(cell) and cell.gap is not none
 }
 
-fn distribute(edit cells: Map<Text, Cell>, figure: Figure, shares: Shares) {
-  claim known_sum(cells) == known_sum(old cells) + published(figure)
-  claim every new_code: Text {
-    every mark: Mark {
-      has_mark(cells, new_code, mark)
-        == (has_mark(old cells, new_code, mark)
-          or (shares.reaches(new_code) and leaves_mark(figure, shares, mark)))
+spec fn is_exact(cells: Map<Text, Cell>, new_code: Text) -> Bool {
+  cells.get(new_code) is some(cell) and cell.gap is none and not cell.basis.is_estimate
+}
+
+spec fn known_at(cells: Map<Text, Cell>, new_code: Text) -> Int {
+  cells.get(new_code)?.known else 0
+}
+
+spec fn part_of(figure: Figure, shares: Shares?, new_code: Text) -> Int {
+  :published(count) = figure else return 0
+  shares?.part(count, new_code) else 0
+}
+
+spec fn whole_of(figure: Figure, shares: Shares?, new_code: Text) -> Int {
+  if shares?.reaches(new_code) == true { published(figure) } else { 0 }
+}
+
+// The sum of a new code's parts of all the published counts.
+pub spec fn parts_sum(table: OldTable, crosswalk: Crosswalk, new_code: Text) -> Int {
+  table.entry_list().sum(entry => part_of(entry.value, crosswalk.get(entry.key), new_code))
+}
+
+// The sum of the whole published counts whose codes flow to a new code.
+pub spec fn wholes_sum(table: OldTable, crosswalk: Crosswalk, new_code: Text) -> Int {
+  table.entry_list().sum(entry => whole_of(entry.value, crosswalk.get(entry.key), new_code))
+}
+
+// Whether an old figure that flows to the new code leaves this mark.
+pub spec fn is_due(table: OldTable, crosswalk: Crosswalk, new_code: Text, mark: Mark) -> Bool {
+  any old_code, shares in crosswalk {
+    shares.reaches(new_code) and leaves_mark(figure_of(table, old_code), shares, mark)
+  }
+}
+
+// Whether the new codes of the first `done` flows have gained their parts of a figure and its
+// marks, and nothing else has changed.
+spec fn is_distributed(
+  before: Map<Text, Cell>,
+  after: Map<Text, Cell>,
+  figure: Figure,
+  shares: Shares,
+  done: Int,
+) -> Bool {
+  every new_code: Text {
+    is_done = any at, flow in shares.flows { at < done and flow.new_code == new_code }
+    gain = if is_done { part_of(figure, shares, new_code) } else { 0 }
+    known_at(after, new_code) == known_at(before, new_code) + gain and every mark: Mark {
+      has_mark(after, new_code, mark)
+        == (has_mark(before, new_code, mark) or (is_done and leaves_mark(figure, shares, mark)))
     }
   }
+}
+
+fn distribute(edit cells: Map<Text, Cell>, figure: Figure, shares: Shares) {
+  claim known_sum(cells) == known_sum(old cells) + published(figure)
+  claim is_distributed(old cells, cells, figure, shares, shares.flows.size)
 
   match figure {
     :published(count) => {
       parts = shares.split(count)
       for at, flow in shares.flows {
-        invariant every new_code: Text {
-          every mark: Mark {
-            has_mark(cells, new_code, mark)
-              == (has_mark(old cells, new_code, mark)
-                or (leaves_mark(figure, shares, mark)
-                  and any i in 0..at { shares.flows[i].new_code == new_code }))
-          }
-        }
+        invariant is_distributed(old cells, cells, figure, shares, at)
 
         // A part that rounds to 0 is added too, since that 0 is an estimate.
         cells.get_or_insert(flow.new_code, Cell {}).add_part(parts[at], shares.basis)
       }
     }
     :unknown(gap) => for at, flow in shares.flows {
-      invariant every new_code: Text {
-        every mark: Mark {
-          has_mark(cells, new_code, mark)
-            == (has_mark(old cells, new_code, mark)
-              or (leaves_mark(figure, shares, mark)
-                and any i in 0..at { shares.flows[i].new_code == new_code }))
-        }
-      }
+      invariant is_distributed(old cells, cells, figure, shares, at)
 
       cells.get_or_insert(flow.new_code, Cell {}).add_gap(gap)
     }
@@ -139,12 +172,15 @@ pub fn recast(table: OldTable, crosswalk: Crosswalk) -> NewTable {
   // No business is lost or invented.
   claim known_sum(result.cells) + published_sum(result.unassigned) == published_sum(table)
 
+  // A new code gets its part of each published count, and nothing else.
+  claim every new_code: Text {
+    known_at(result.cells, new_code) == parts_sum(table, crosswalk, new_code)
+  }
+
   // A new code has the marks of the old figures that flow to it, and no others.
   claim every new_code: Text {
     every mark: Mark {
-      has_mark(result.cells, new_code, mark) == any old_code, shares in crosswalk {
-        shares.reaches(new_code) and leaves_mark(figure_of(table, old_code), shares, mark)
-      }
+      has_mark(result.cells, new_code, mark) == is_due(table, crosswalk, new_code, mark)
     }
   }
 
@@ -175,6 +211,12 @@ pub fn recast(table: OldTable, crosswalk: Crosswalk) -> NewTable {
         + published_sum(unassigned)
         + _rest.entry_list().sum(entry => published(entry.value))
       == published_sum(table)
+    invariant every new_code: Text {
+      known_at(cells, new_code) + _rest.entry_list()
+          .sum(entry => part_of(entry.value, crosswalk.get(entry.key), new_code))
+        == parts_sum(table, crosswalk, new_code)
+    }
+
     invariant every code: Text {
       unassigned.get(code)
         == if crosswalk.has(code) or _rest.has(code) { none } else { table.get(code) }
@@ -223,4 +265,23 @@ pub fn recast(table: OldTable, crosswalk: Crosswalk) -> NewTable {
   }
 
   NewTable { cells, unassigned }
+}
+
+// A figure that has no gap and isn't an estimate is the sum of the whole old counts that flow to
+// it.
+pub proof fn exact_is_whole(table: OldTable, crosswalk: Crosswalk, new_code: Text) {
+  claim if recast(table, crosswalk) returns new_table and is_exact(new_table.cells, new_code) {
+    new_table.cells[new_code].count() == wholes_sum(table, crosswalk, new_code)
+  }
+
+  if recast(table, crosswalk) returns new_table and is_exact(new_table.cells, new_code) {
+    cells = new_table.cells
+    prove has_mark(cells, new_code, :reached) and not has_mark(cells, new_code, :gap)
+    prove has_mark(cells, new_code, :part(:direct))
+    prove not has_mark(cells, new_code, :part(:regional))
+    prove every old_code, figure in table {
+      part_of(figure, crosswalk.get(old_code), new_code)
+        == whole_of(figure, crosswalk.get(old_code), new_code)
+    }
+  }
 }

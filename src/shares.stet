@@ -22,6 +22,7 @@ pub data Flow { new_code: Text, records: Count }
 // anywhere in the country, even if none of this region's records went there.
 pub type Shares { pub readonly basis: Basis, pub readonly flows: List<Flow> }
   claim @flows.sum(flow => flow.records) > 0
+  claim @flows.all_distinct(flow => flow.new_code)
   claim if @flows.size > 1 { @basis.is_estimate }
 
 pub spec fn Shares.reaches(self, new_code: Text) -> Bool {
@@ -77,4 +78,23 @@ pub fn Shares.split(self, count: Count) -> List<Int> {
 
   decimal.split_by_weights(count, @flows.map(flow => flow.records))
     else panic("shares rest on at least one record")
+}
+
+// The part of `count` that goes to one new code.
+pub spec fn Shares.part(self, count: Count, new_code: Text) -> Int {
+  at = @flows.find_where(flow => flow.new_code == new_code) else return 0
+  @split(count)[at]
+}
+
+// A new code's part is less than one away from its own flow's exact share, and it's 0 with no flow.
+pub proof fn Shares.part_is_fair(self, count: Count, new_code: Text) {
+  spec all_records = @flows.sum(flow => flow.records)
+  spec part = @part(count, new_code)
+  claim every flow in @flows {
+    if flow.new_code == new_code {
+      (part - 1) * all_records < count * flow.records < (part + 1) * all_records
+    }
+  }
+
+  claim if not @reaches(new_code) { part == 0 }
 }
