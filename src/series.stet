@@ -1,5 +1,5 @@
 // Writes the recast series as CSV, sorted by region, year and code.
-import csv
+import ./csv_text { csv_text }
 import ./evidence { Evidence }
 import ./figures { Count, Figure }
 import ./old_tables { OldTables }
@@ -31,14 +31,14 @@ fn number_or_blank(count: Count?) -> Text {
   if count is some(number) { "{number}" } else { "" }
 }
 
-fn table_rows(region: Str, year: Int, table: NewTable) -> Text {
-  var out = csv.Writer.for_programs(',', line_ending: :lf)
+fn table_rows(region: Str, year: Int, table: NewTable) -> List<List<Text>> {
+  var rows = List<List<Text>>()
   for code in table.cells.keys().sorted() {
     cell = table.cells[code]
     count = number_or_blank(cell.count())
     partial = number_or_blank(cell.partial())
     basis = if cell.known is none { "" } else { cell.basis.name }
-    out.write_row([region, "{year}", code, count, quality(cell), partial, basis, ""])
+    rows.push([region, "{year}", code, count, quality(cell), partial, basis, ""])
   }
 
   for code in table.unassigned.keys().sorted() {
@@ -47,10 +47,10 @@ fn table_rows(region: Str, year: Int, table: NewTable) -> Text {
       :unknown(gap) => ("", gap.name)
     }
 
-    out.write_row([region, "{year}", "", count, mark, "", "unassigned", code])
+    rows.push([region, "{year}", "", count, mark, "", "unassigned", code])
   }
 
-  out.take_text()
+  rows
 }
 
 // Passes the output to `add` a table at a time, so that it needn't all be in memory.
@@ -71,7 +71,7 @@ pub fn write_series<E>(
       new_table = recast(old_table, crosswalk)
       report.note_absent_rows(region, year, old_table, crosswalk)
       report.note_unassigned(new_table.unassigned)
-      add(table_rows(region, year, new_table))
+      add(csv_text(table_rows(region, year, new_table)))
     }
   }
 }

@@ -1,5 +1,6 @@
 // Takes generated CSV files through to the output, and compares it with a slow, plain model that
 // shares no code with the program.
+import csv
 import ./dual_file { read_evidence }
 
 // There are few of each, so that rows often overlap. They're in the order of the output.

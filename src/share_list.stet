@@ -1,5 +1,5 @@
 // Writes the shares as CSV, so that they can be reviewed.
-import csv
+import ./csv_text { csv_text }
 import ./evidence { Crosswalk, Evidence }
 import ./shares { MinRecords }
 
@@ -8,15 +8,15 @@ const header = "region,old_code,new_code,records,all_records,share,basis\n"
 // No record has a blank region, so this one gets the shares of the whole country.
 const whole_country = ""
 
-fn crosswalk_rows(region: Str, crosswalk: Crosswalk) -> Text {
-  var out = csv.Writer.for_programs(',', line_ending: :lf)
+fn crosswalk_rows(region: Str, crosswalk: Crosswalk) -> List<List<Text>> {
+  var rows = List<List<Text>>()
   for old_code in crosswalk.keys().sorted() {
     shares = crosswalk[old_code]
     all_records = shares.flows.sum(flow => flow.records)
     for flow in shares.flows {
       // This is only for reading. Counts are split by the whole numbers of records.
       share = (F64(flow.records) / F64(all_records)).to_fixed(4)
-      out.write_row([
+      rows.push([
         region,
         old_code,
         flow.new_code,
@@ -28,13 +28,13 @@ fn crosswalk_rows(region: Str, crosswalk: Crosswalk) -> Text {
     }
   }
 
-  out.take_text()
+  rows
 }
 
 pub fn write_shares<E>(evidence: Evidence, min_records: MinRecords, add: fn([u8]) fails E) {
   add(header)
-  add(crosswalk_rows(whole_country, evidence.crosswalk(whole_country, min_records)))
+  add(csv_text(crosswalk_rows(whole_country, evidence.crosswalk(whole_country, min_records))))
   for region in evidence.regions().sorted() {
-    add(crosswalk_rows(region, evidence.crosswalk(region, min_records)))
+    add(csv_text(crosswalk_rows(region, evidence.crosswalk(region, min_records))))
   }
 }

@@ -1,0 +1,24 @@
+// Writes rows as CSV.
+import csv
+
+pub fn csv_text(rows: [List<Text>]) -> Text {
+  require every row in rows { not row.is_empty() }
+
+  // A reader of CSV finds just these rows and cells, whatever commas, quotes or line breaks they
+  // hold.
+  claim csv.is_table(result, ',', Size.largest())
+  claim csv.has_same_cells(rows, csv.table_of(result, ','))
+
+  var out = csv.Writer.for_programs(',', line_ending: :lf)
+  for at, row in rows {
+    invariant csv.is_written_table(out.pending_text(), rows[..at], ',', false)
+    invariant not out.escapes_formulas() and out.separator_byte() == ','
+
+    spec before = out
+    out.write_row(row)
+    proof csv.written_table_grows(out.pending_text(), before.pending_text(), rows, at, out)
+  }
+
+  proof csv.written_table_reads_back(out.pending_text(), rows, ',', false)
+  out.take_text()
+}
