@@ -46,13 +46,15 @@ fn Cell.add_gap(edit self, gap: Gap) {
   if @gap != :withheld { @gap = gap }
 }
 
-spec fn known_sum(cells: Map<Text, Cell>) -> Int { cells.values().sum(cell => cell.known else 0) }
+pub spec fn known_sum(cells: Map<Text, Cell>) -> Int {
+  cells.values().sum(cell => cell.known else 0)
+}
 
-spec fn published(figure: Figure) -> Int {
+pub spec fn published(figure: Figure) -> Int {
   if figure is :published(count) { count } else { 0 }
 }
 
-spec fn published_sum(figures: Map<Text, Figure>) -> Int { figures.values().sum(published) }
+pub spec fn published_sum(figures: Map<Text, Figure>) -> Int { figures.values().sum(published) }
 
 // A code that has no row is missing.
 pub spec fn figure_of(table: OldTable, old_code: Text) -> Figure {
@@ -97,7 +99,7 @@ spec fn is_exact(cells: Map<Text, Cell>, new_code: Text) -> Bool {
   cells.get(new_code) is some(cell) and cell.gap is none and not cell.basis.is_estimate
 }
 
-spec fn known_at(cells: Map<Text, Cell>, new_code: Text) -> Int {
+pub spec fn known_at(cells: Map<Text, Cell>, new_code: Text) -> Int {
   cells.get(new_code)?.known else 0
 }
 
