@@ -1,8 +1,11 @@
 // The rows of the series for one region and year, and the rules that they keep.
+part series_rules
+
 import ./evidence { Crosswalk }
 import ./figures { Count, Figure }
 import ./recast {
-  Cell, NewTable, OldTable, figure_of, known_at, known_sum, published, published_sum, recast,
+  Cell, NewTable, OldTable, figure_of, has_mark, known_at, known_sum, published, published_sum,
+  recast,
 }
 
 pub const header = "region,year,new_code,count,quality,partial_count,basis,unassigned_old_code\n"

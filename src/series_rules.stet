@@ -1,0 +1,140 @@
+// The rules of SPEC.md, stated of the text in the rows that are written for an old table.
+part of series_rows
+
+spec fn is_row_of(row: Row, new_code: Text) -> Bool {
+  row[basis_column] != "unassigned" and row[new_code_column] == new_code
+}
+
+// Whether the new code has a row, and any that it has bears one of these marks.
+spec fn is_marked(rows: [Row], new_code: Text, marks: [Text]) -> Bool {
+  (any row in rows { is_row_of(row, new_code) }) and every row in rows {
+    not is_row_of(row, new_code) or marks.has(row[quality_column])
+  }
+}
+
+// What `table_rows` claims by position, for proofs that look a row up by its code.
+proof fn rows_by_code(region: Str, year: Int, table: NewTable) {
+  claim if table_rows(region, year, table) returns rows {
+    every row in rows {
+      if row[basis_column] == "unassigned" {
+        code = row[old_code_column]
+        table.unassigned.get(code) is some(figure) and shows_unassigned(row, code, figure)
+      } else {
+        code = row[new_code_column]
+        table.cells.get(code) is some(cell) and shows_cell(row, code, cell)
+      }
+    }
+  }
+
+  claim if table_rows(region, year, table) returns rows {
+    every code, _ in table.cells {
+      any row in rows { is_row_of(row, code) }
+    }
+  }
+}
+
+// The written counts, partial counts and unassigned counts add up to the published old counts.
+pub proof fn rows_keep_the_total(region: Str, year: Int, table: OldTable, crosswalk: Crosswalk) {
+  claim if recast(table, crosswalk) returns new_table
+      and table_rows(region, year, new_table) returns rows {
+    rows.sum(businesses_in) == published_sum(table)
+  }
+}
+
+// Each new code that gets a part of a split, or follows thin evidence, is written as an estimate.
+pub proof fn splits_are_estimates(
+  region: Str,
+  year: Int,
+  table: OldTable,
+  crosswalk: Crosswalk,
+  old_code: Text,
+  new_code: Text,
+) {
+  require table.get(old_code) is some(:published(_))
+  require crosswalk.get(old_code) is some(shares)
+    and shares.reaches(new_code)
+    and (shares.flows.size > 1 or shares.basis is :thin)
+  claim if recast(table, crosswalk) returns new_table
+      and table_rows(region, year, new_table) returns rows {
+    is_marked(rows, new_code, ["estimated", "missing+estimated", "withheld+estimated"])
+  }
+
+  if recast(table, crosswalk) returns new_table {
+    rows_by_code(region, year, new_table)
+    prove has_mark(new_table.cells, new_code, :part(:regional))
+  }
+}
+
+// Each new code that an unknown figure could have gone to is written as missing or withheld, and
+// always as withheld if that figure is.
+pub proof fn unknowns_are_marked(
+  region: Str,
+  year: Int,
+  table: OldTable,
+  crosswalk: Crosswalk,
+  old_code: Text,
+  new_code: Text,
+) {
+  require table.get(old_code) is not some(:published(_))
+  require crosswalk.get(old_code) is some(shares) and shares.reaches(new_code)
+  claim if recast(table, crosswalk) returns new_table
+      and table_rows(region, year, new_table) returns rows {
+    is_marked(rows, new_code, ["missing", "missing+estimated", "withheld", "withheld+estimated"])
+      and (table.get(old_code) != :unknown(:withheld)
+        or is_marked(rows, new_code, ["withheld", "withheld+estimated"]))
+  }
+
+  if recast(table, crosswalk) returns new_table {
+    rows_by_code(region, year, new_table)
+    prove has_mark(new_table.cells, new_code, :gap)
+    prove if table.get(old_code) == :unknown(:withheld) {
+      has_mark(new_table.cells, new_code, :withheld)
+    }
+  }
+}
+
+// A row that's marked as missing or withheld has a blank count, so it can't be read as a zero, and
+// any other row has a number.
+pub proof fn unknowns_are_blank(region: Str, year: Int, table: OldTable, crosswalk: Crosswalk) {
+  claim if recast(table, crosswalk) returns new_table
+      and table_rows(region, year, new_table) returns rows {
+    every row in rows {
+      if row[quality_column] == "exact" or row[quality_column] == "estimated" {
+        parsed_int(row[count_column]) is not none and row[partial_column] == ""
+      } else {
+        row[count_column] == ""
+      }
+    }
+  }
+
+  if recast(table, crosswalk) returns new_table {
+    rows_by_code(region, year, new_table)
+    prove every code, cell in new_table.cells {
+      cell.gap is not none or cell.known is not none
+    } by {
+      prove has_mark(new_table.cells, code, :reached)
+      prove has_mark(new_table.cells, code, :gap) or has_mark(new_table.cells, code, :part(:direct))
+    }
+  }
+}
+
+// An old figure has an unassigned row just if its code has no shares, and that row shows it
+// unchanged.
+pub proof fn unassigned_are_written(
+  region: Str,
+  year: Int,
+  table: OldTable,
+  crosswalk: Crosswalk,
+  old_code: Text,
+) {
+  claim if recast(table, crosswalk) returns new_table
+      and table_rows(region, year, new_table) returns rows {
+    if table.get(old_code) is some(figure) and not crosswalk.has(old_code) {
+      any row in rows { shows_unassigned(row, old_code, figure) }
+    } else {
+      every row in rows {
+        row[basis_column] != "unassigned" or row[old_code_column] != old_code
+      }
+    }
+  }
+}
