@@ -8,28 +8,102 @@ pub type Crosswalk = Map<Text, Shares>
 // A tally for each old code.
 type Tallies = Map<Text, Tally>
 
+// A row of the dual-coded records, which stands for `count` businesses.
+pub data Record { region: Text, old_code: Text, new_code: Text, count: Count }
+
 pub type Evidence {
   national: Tallies = Map(),
   by_region: Map<Text, Tallies> = Map(),
   total: Count = 0,  // No tally can overflow as long as this doesn't.
+  pub readonly records: ProofOnly<List<Record>> = proof_only([]),  // All that were added.
+}
+  claim @total == @records.sum(record => record.count)
+  // A code is only tallied if it has records.
+  claim every _, tally in @national {
+    tally.values().sum() > 0 and every _, count in tally { count > 0 }
+  }
+  claim are_tallies_of(@national, @records, none)
+  claim every region: Text { are_tallies_of(@by_region.get(region), @records, region) }
+
+// The businesses with an old code, in one region or else in the whole country.
+pub spec fn coded_as(records: [Record], region: Text?, old_code: Text) -> Int {
+  records.sum(record => if is_in(record, region) and record.old_code == old_code {
+    record.count
+  } else {
+    0
+  })
+}
+
+// Those of them that went to a new code.
+pub spec fn recoded_as(records: [Record], region: Text?, old_code: Text, new_code: Text) -> Int {
+  records.sum(
+    record => if is_in(record, region)
+        and record.old_code == old_code
+        and record.new_code == new_code {
+      record.count
+    } else {
+      0
+    }
+  )
+}
+
+spec fn is_in(record: Record, region: Text?) -> Bool { region is none or region == record.region }
+
+spec fn tallied(tallies: Tallies?, old_code: Text) -> Int {
+  if tallies?.get(old_code) is some(tally) { tally.values().sum() } else { 0 }
+}
+
+spec fn tallied_to(tallies: Tallies?, old_code: Text, new_code: Text) -> Int {
+  tallies?.get(old_code)?.get(new_code) else 0
+}
+
+spec fn are_tallies_of(tallies: Tallies?, records: [Record], region: Text?) -> Bool {
+  every old_code: Text {
+    tallied(tallies, old_code) == coded_as(records, region, old_code) and every new_code: Text {
+      tallied_to(tallies, old_code, new_code) == recoded_as(records, region, old_code, new_code)
+    }
+  }
 }
 
 pub type TooManyRecords {}
 
-pub fn Evidence.new() -> Evidence { Evidence {} }
+pub fn Evidence.new() -> Evidence {
+  claim result.records.is_empty()
+
+  Evidence {}
+}
 
 fn add_to(edit tallies: Tallies, old_code: Str, new_code: Str, records: Count) {
+  claim every code: Text {
+    gain = if code == old_code { records } else { 0 }
+    tallied(tallies, code) == tallied(old tallies, code) + gain and every to: Text {
+      tallied_to(tallies, code, to)
+        == tallied_to(old tallies, code, to) + if to == new_code { gain } else { 0 }
+    }
+  }
+
   edit tally = tallies.get_or_insert(old_code, Map())
   tally.get_or_insert(new_code, 0) += records
 }
 
 pub fn Evidence.add(edit self, region: Str, old_code: Str, new_code: Str, records: Count) {
+  // The records are counted under their own region and codes, and are only refused if there are too
+  // many.
+  claim if succeeds and records > 0 {
+    @records == old @records + [Record { region, old_code, new_code, count: records }]
+  } else {
+    @records == old @records
+  }
+
+  claim fails == (old @records.sum(record => record.count) + records > Int.max_value())
+
   // A cross-tabulation lists pairs of codes that no business has. They aren't flows.
   if records == 0 { return }
 
   @total = @total.checked_add(records) else fail TooManyRecords {}
   add_to(edit @national, old_code, new_code, records)
   add_to(edit @by_region.get_or_insert(region, Map()), old_code, new_code, records)
+  @records = proof_only(@records + [Record { region, old_code, new_code, count: records }])
 }
 
 pub fn Evidence.regions(self) -> List<Text> { @by_region.keys() }
