@@ -1,6 +1,6 @@
 // The records that were coded both ways, counted for each region and for the whole country.
 import ./figures { Count }
-import ./shares { MinRecords, Shares, Tally }
+import ./shares { Basis, MinRecords, Shares, Tally }
 
 // One region's shares for each old code that has any records in the country.
 pub type Crosswalk = Map<Text, Shares>
@@ -110,14 +110,101 @@ pub fn Evidence.regions(self) -> List<Text> { @by_region.keys() }
 
 pub fn Evidence.has_region(self, region: Str) -> Bool { @by_region.has(region) }
 
+// Whether these are the shares that the records give an old code in a region.
+pub spec fn are_shares_of(
+  shares: Shares,
+  records: [Record],
+  region: Text,
+  old_code: Text,
+  min_records: Int,
+) -> Bool {
+  is_firm = coded_as(records, none, old_code) >= min_records
+  basis: Basis = if shares.flows.size == 1 and is_firm {
+    :direct
+  } else if coded_as(records, region, old_code) >= min_records {
+    :regional
+  } else if is_firm {
+    :national
+  } else {
+    :thin
+  }
+
+  source: Text? = if basis is :regional { region } else { none }
+  shares.basis == basis
+    and (every new_code: Text {
+      shares.reaches(new_code) == (recoded_as(records, none, old_code, new_code) > 0)
+    })
+    and every flow in shares.flows {
+      flow.records == recoded_as(records, source, old_code, flow.new_code)
+    }
+}
+
 pub fn Evidence.crosswalk(self, region: Str, min_records: MinRecords) -> Crosswalk {
-  claim every old_code: Text { result.has(old_code) == @national.has(old_code) }
+  // An old code has shares just if it has records, in any region.
+  claim every old_code: Text {
+    result.has(old_code) == (coded_as(@records, none, old_code) > 0)
+  }
+
+  // They come from this region's records if those are enough, and otherwise from the country's.
+  claim every old_code, shares in result {
+    are_shares_of(shares, @records, region, old_code, min_records)
+  }
 
   var crosswalk = Map<Text, Shares>()
   for old_code, national in @national {
+    invariant every code: Text {
+      crosswalk.has(code) == (@national.has(code) and not _rest.has(code))
+    }
+
+    invariant every code, shares in crosswalk {
+      are_shares_of(shares, @records, region, code, min_records)
+    }
+
     regional = @by_region.get(region)?.get(old_code) else Map()
+    proof @tallies_match(region, old_code, national, regional)
     crosswalk[old_code] = Shares.derive(national, regional, min_records)
   }
 
+  prove every code: Text { tallied(@national, code) == coded_as(@records, none, code) }
   crosswalk
+}
+
+proof fn Evidence.tallies_match(
+  self,
+  region: Text,
+  old_code: Text,
+  national: Tally,
+  regional: Tally,
+) {
+  require identical(@national.get(old_code), national)
+  require if @by_region.get(region)?.get(old_code) is some(tally) {
+    identical(regional, tally)
+  } else {
+    regional.is_empty()
+  }
+
+  claim national.values().sum() == coded_as(@records, none, old_code)
+  claim regional.values().sum()
+    == coded_as(@records, region, old_code)
+    <= coded_as(@records, none, old_code)
+  claim every new_code: Text {
+    (national.get(new_code) else 0) == recoded_as(@records, none, old_code, new_code)
+      and national.has(new_code) == (recoded_as(@records, none, old_code, new_code) > 0)
+  }
+
+  claim every new_code: Text {
+    (regional.get(new_code) else 0) == recoded_as(@records, region, old_code, new_code)
+  }
+
+  prove are_tallies_of(@by_region.get(region), @records, region)
+  prove tallied(@national, old_code) == coded_as(@records, none, old_code)
+  prove tallied(@by_region.get(region), old_code) == coded_as(@records, region, old_code)
+  prove every new_code: Text {
+    tallied_to(@national, old_code, new_code) == recoded_as(@records, none, old_code, new_code)
+  }
+
+  prove every new_code: Text {
+    tallied_to(@by_region.get(region), old_code, new_code)
+      == recoded_as(@records, region, old_code, new_code)
+  }
 }

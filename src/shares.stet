@@ -39,6 +39,8 @@ fn choose_basis(national: Tally, regional: Tally, min_records: MinRecords) -> Ba
 pub fn Shares.derive(national: Tally, regional: Tally, min_records: MinRecords) -> Shares {
   claim result.flows.size == national.size
   claim every new_code, _ in national { result.flows.any(flow => flow.new_code == new_code) }
+  claim every flow in result.flows { national.has(flow.new_code) }
+  claim (result.basis is :thin) == (national.values().sum() < min_records)
   claim (result.basis is :direct) == (national.size == 1 and national.values().sum() >= min_records)
   claim if national.size > 1 and national.values().sum() >= min_records {
     result.basis == if regional.values().sum() >= min_records { :regional } else { :national }
