@@ -18,10 +18,51 @@ pub type Report {
   first_absent_row: Text? = none,
 }
 
-pub fn Report.new() -> Report { Report {} }
+// What the report adds up for each unassigned old code.
+pub spec type Measure = businesses | published_figures | unknown_figures
+
+pub spec fn measure_of(figure: Figure?, measure: Measure) -> Int {
+  match (figure, measure) {
+    (some(:published(count)), :businesses) => count
+    (some(:published(_)), :published_figures) | (some(:unknown(_)), :unknown_figures) => 1
+    else => 0
+  }
+}
+
+pub spec fn Report.noted(self, old_code: Text, measure: Measure) -> Int {
+  total = @unassigned.get(old_code) else return 0
+  match measure {
+    :businesses => total.businesses
+    :published_figures => total.published
+    :unknown_figures => total.unknown
+  }
+}
+
+pub fn Report.new() -> Report {
+  claim every old_code: Text {
+    every measure: Measure { result.noted(old_code, measure) == 0 }
+  }
+
+  Report {}
+}
 
 pub fn Report.note_unassigned(edit self, figures: Map<Text, Figure>) {
+  claim every code: Text {
+    every measure: Measure {
+      @noted(code, measure)
+        == (old self).noted(code, measure) + measure_of(figures.get(code), measure)
+    }
+  }
+
   for old_code, figure in figures {
+    invariant every code: Text {
+      every measure: Measure {
+        @noted(code, measure)
+          == (old self).noted(code, measure)
+            + if _rest.has(code) { 0 } else { measure_of(figures.get(code), measure) }
+      }
+    }
+
     edit total = @unassigned.get_or_insert(old_code, Unassigned {})
     match figure {
       :published(count) => {
@@ -52,18 +93,32 @@ pub fn Report.note_absent_rows(
 }
 
 fn Unassigned.amounts(self) -> Text {
+  // It begins with the number of businesses if any are known, and never calls an unknown amount 0.
+  claim result.starts_with(
+    if @published == 0 and @unknown != 0 { "an unknown number in " } else { "{@businesses} in " }
+  )
+  claim if @unknown != 0 {
+    result.ends_with("an unknown number in {@unknown.with_noun("table", "tables")}")
+  }
+
   published = "{@businesses} in {@published.with_noun("table", "tables")}"
   unknown = "an unknown number in {@unknown.with_noun("table", "tables")}"
   if @unknown == 0 { return published }
   if @published == 0 { unknown } else { "{published}, and {unknown}" }
 }
 
+fn unassigned_line(old_code: Str, total: Unassigned) -> Text {
+  claim result.starts_with("old code {old_code} ") and result.ends_with(": {total.amounts()}")
+
+  "old code {old_code} has no dual-coded records. Unassigned: {total.amounts()}"
+}
+
 pub fn Report.lines(self) -> List<Text> {
+  claim every old_code, total in @unassigned { result.has(unassigned_line(old_code, total)) }
+
   var lines = List<Text>()
   for old_code in @unassigned.keys().sorted() {
-    lines.push(
-      "old code {old_code} has no dual-coded records. Unassigned: {@unassigned[old_code].amounts()}"
-    )
+    lines.push(unassigned_line(old_code, @unassigned[old_code]))
   }
 
   for region in @regions_without_records {
