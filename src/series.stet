@@ -1,11 +1,78 @@
 // Writes the recast series as CSV, sorted by region, year and code.
 import ./csv_text { csv_text }
-import ./evidence { Evidence }
-import ./old_tables { OldTables }
+import ./evidence { Evidence, coded_as }
+import ./old_tables { OldTables, YearTable }
 import ./recast { recast }
-import ./report { Report }
+import ./report { Measure, Report, measure_of }
 import ./series_rows { header, table_rows }
 import ./shares { MinRecords }
+
+type Years = Map<Int, YearTable>
+
+// An old code's figures in some of a region's years, added up.
+spec fn in_years(years: Years, which: [Int], old_code: Text, measure: Measure) -> Int {
+  which.sum(year => measure_of(years.get(year)?.figures.get(old_code), measure))
+}
+
+// The same, in every year of some regions.
+spec fn in_regions(tables: OldTables, which: [Text], old_code: Text, measure: Measure) -> Int {
+  which.sum(region => if tables.by_region.get(region) is some(years) {
+    in_years(years, years.keys(), old_code, measure)
+  } else {
+    0
+  })
+}
+
+// Whether the report has gained the amounts of the old codes that have no records, and no others.
+spec fn has_noted(
+  before: Report,
+  after: Report,
+  evidence: Evidence,
+  amount: fn(Text, Measure) -> Int,
+) -> Bool {
+  every code: Text {
+    every measure: Measure {
+      gain = if coded_as(evidence.records, none, code) > 0 { 0 } else { amount(code, measure) }
+      after.noted(code, measure) == before.noted(code, measure) + gain
+    }
+  }
+}
+
+fn write_region<E>(
+  region: Str,
+  years: Years,
+  evidence: Evidence,
+  min_records: MinRecords,
+  edit report: Report,
+  add: fn([u8]) fails E,
+) {
+  claim if succeeds {
+    has_noted(
+      old report,
+      report,
+      evidence,
+      (code, measure) => in_years(years, years.keys(), code, measure),
+    )
+  }
+
+  if not evidence.has_region(region) { report.note_region_without_records(region) }
+  crosswalk = evidence.crosswalk(region, min_records)
+  in_order = years.keys().sorted()
+  for at, year in in_order {
+    invariant has_noted(
+      old report,
+      report,
+      evidence,
+      (code, measure) => in_years(years, in_order[..at], code, measure),
+    )
+
+    old_table = years[year].figures
+    new_table = recast(old_table, crosswalk)
+    report.note_absent_rows(region, year, old_table, crosswalk)
+    report.note_unassigned(new_table.unassigned)
+    add(csv_text(table_rows(region, year, new_table)))
+  }
+}
 
 // Passes the output to `add` a table at a time, so that it needn't all be in memory.
 pub fn write_series<E>(
@@ -15,17 +82,26 @@ pub fn write_series<E>(
   edit report: Report,
   add: fn([u8]) fails E,
 ) {
+  // The report gets each figure whose code has no records, in every region and year, just once.
+  claim if succeeds {
+    has_noted(
+      old report,
+      report,
+      evidence,
+      (code, measure) => in_regions(tables, tables.by_region.keys(), code, measure),
+    )
+  }
+
   add(header)
-  for region in tables.by_region.keys().sorted() {
-    if not evidence.has_region(region) { report.note_region_without_records(region) }
-    crosswalk = evidence.crosswalk(region, min_records)
-    years = tables.by_region[region]
-    for year in years.keys().sorted() {
-      old_table = years[year].figures
-      new_table = recast(old_table, crosswalk)
-      report.note_absent_rows(region, year, old_table, crosswalk)
-      report.note_unassigned(new_table.unassigned)
-      add(csv_text(table_rows(region, year, new_table)))
-    }
+  regions = tables.by_region.keys().sorted()
+  for at, region in regions {
+    invariant has_noted(
+      old report,
+      report,
+      evidence,
+      (code, measure) => in_regions(tables, regions[..at], code, measure),
+    )
+
+    write_region(region, tables.by_region[region], evidence, min_records, edit report, add)
   }
 }
