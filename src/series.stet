@@ -82,6 +82,12 @@ pub fn write_series<E>(
   edit report: Report,
   add: fn([u8]) fails E,
 ) {
+  // Rows are only made from a region's own table for that year, and that region's own shares.
+  claim before table_rows(region, year, new_table) {
+    tables.by_region.get(region)?.get(year) is some(table)
+      and identical(new_table, recast(table.figures, evidence.crosswalk(region, min_records)))
+  }
+
   // The report gets each figure whose code has no records, in every region and year, just once.
   claim if succeeds {
     has_noted(
