@@ -31,6 +31,15 @@ Options is cli.Cli { dual as "-d --dual", out as "-o --out" }
 
 type Failure = bad_input(Text) | cannot_start(Text) | cannot_write(Text)
 
+// Nothing is written but the output, and that only after it has been compared with the inputs.
+claim never uses files except [files.read, io.save_or_print]
+claim before io.save_or_print(_, _) { refuse_to_overwrite returned _ }
+
+// Whether the system has said that `out` isn't this input, under any name.
+spec fn is_spared(input: cli.File, out: Path?) -> Bool {
+  if out is some(output) { io.is_same_file(input.path(), output) returned false } else { true }
+}
+
 fn read_input(file: cli.File) -> Text {
   io.read_text(file.path()) catch e {
     fail if e.reason is :not_utf8 { Failure.bad_input("{e}") } else { Failure.cannot_start("{e}") }
@@ -57,6 +66,10 @@ fn load_tables(files: [cli.File]) -> OldTables {
 }
 
 fn refuse_to_overwrite(inputs: [cli.File], out: cli.File?) {
+  claim if succeeds {
+    every input in inputs { is_spared(input, out?.path()) }
+  }
+
   output = out else return
   for input in inputs {
     is_same = io.is_same_file(input.path(), output.path()) catch e {
@@ -70,6 +83,10 @@ fn refuse_to_overwrite(inputs: [cli.File], out: cli.File?) {
 }
 
 fn run_series(table_files: [cli.File], options: Options) {
+  claim before io.save_or_print(out, _) {
+    is_spared(options.dual, out) and every file in table_files { is_spared(file, out) }
+  }
+
   refuse_to_overwrite(table_files + [options.dual], options.out)
   evidence = load_evidence(options.dual)
   tables = load_tables(table_files)
@@ -85,6 +102,8 @@ fn run_series(table_files: [cli.File], options: Options) {
 }
 
 fn run_shares(options: Options) {
+  claim before io.save_or_print(out, _) { is_spared(options.dual, out) }
+
   refuse_to_overwrite([options.dual], options.out)
   evidence = load_evidence(options.dual)
   io.save_or_print(

@@ -164,8 +164,19 @@ test "an input is never overwritten" with scenarios {
   })
 }
 
+test "a table that isn't the first is never overwritten" with scenarios {
+  later_rows = "region,year,old_code,count\nNorth,1991,15,1\n"
+  with_tool(() => {
+    write_file("later", later_rows)
+    expect run_command("series -d dual old later -o later")
+      == failure(2, "--out would overwrite the input later")
+    expect read_file("later") == later_rows
+  })
+}
+
 test "whatever fails, the output is the old one or the new one" with scenarios {
-  with_tool(() => check_all_or_nothing("series -d dual old -o new"))
+  command = each("series -d dual old -o new", "shares -d dual -o new")
+  with_tool(() => check_all_or_nothing(command))
 }
 
 test "two runs that save to one file act as if one ran after the other" with scenarios {
