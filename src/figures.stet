@@ -18,6 +18,9 @@ pub fn parse_count(cell: Str) -> Count? { Count.of(try cell.parse_digits(10)) }
 
 // Returns none if the cell holds neither a count nor one of the marks.
 pub fn parse_figure(cell: Str) -> Figure? {
+  // A count is the number that the cell spells, so no blank or mark is read as a zero.
+  claim if result is some(:published(count)) { parsed_int(cell) == count }
+
   if parse_count(cell) is some(count) { return :published(count) }
 
   mark = cell.lower_ascii()
