@@ -68,6 +68,8 @@ test "--min-records decides whose shares are used" with scenarios {
     output = run_command("series -d dual old --min-records 4").stdout
     expect output.contains("South,1990,95,7,estimated,,regional,\n")
     expect run_command("series -d dual old --min-records 0").exit_code == 2
+    shares = run_command("shares -d dual --min-records 4").stdout
+    expect shares.contains("South,52,95,3,4,0.7500,regional\n")
   })
 }
 

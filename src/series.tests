@@ -2,37 +2,8 @@
 // shares no code with the program.
 import csv
 import ./dual_file { read_evidence }
-
-// There are few of each, so that rows often overlap. They're in the order of the output.
-type Region = east | west
-type OldCode = a | b | c
-type NewCode = p | q | r
-type Year = Int where 1990 <= it <= 1991
-type Few = Int where 0 <= it <= 6
-type Threshold = Int where 1 <= it <= 8
-type Entry = number(u16) | blank | withheld
-
-data Record { region: Region, from: OldCode, to: NewCode, count: Few }
-data Row { region: Region, year: Year, code: OldCode, entry: Entry }
-
-fn dual_text(records: [Record]) -> Text {
-  lines = records.map(r => "{r.region.name},{r.from.name},{r.to.name},{r.count}\n")
-  "region,old_code,new_code,count\n" + lines.join("")
-}
-
-fn table_text(rows: [Row]) -> Text {
-  var text = "region,year,old_code,count\n"
-  for row in rows {
-    cell: Text = match row.entry {
-      :number(count) => "{count}"
-      :blank => ""
-      :withheld => "x"
-    }
-
-    text.add("{row.region.name},{row.year},{row.code.name},{cell}\n")
-  }
-
-  text
+import ./samples {
+  NewCode, OldCode, Record, Region, Row, Threshold, dual_text, flows, table_text, without_repeats,
 }
 
 fn run(dual: Str, old_rows: Str, min_records: MinRecords) -> Text {
@@ -40,16 +11,6 @@ fn run(dual: Str, old_rows: Str, min_records: MinRecords) -> Text {
   tables.add_file(old_rows)
   write_series(tables, read_evidence(dual), min_records, edit report, bytes => output.extend(bytes))
   output.into_text() else panic("the output is text")
-}
-
-// A repeated figure is refused, which old_tables.tests covers.
-fn without_repeats(rows: [Row]) -> List<Row> {
-  Map.of(rows, row => ((row.region, row.year, row.code), row)).values()
-}
-
-// The records that went from `code` to each new code.
-fn flows(records: [Record], code: OldCode) -> List<Int> {
-  NewCode.all.map(to => records.filter(r => r.from == code and r.to == to).sum(r => r.count))
 }
 
 // Hands out businesses one at a time after rounding down, each to the part that's owed the most.
