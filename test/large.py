@@ -1,6 +1,6 @@
 #!/usr/bin/env python3
 # Runs the built program, $PROGRAM, on 40 years of tables for 600 old codes, and checks that each
-# region and year adds up. An argument sets the number of regions.
+# region and year adds up, as do the report's amounts. An argument sets the number of regions.
 import collections
 import csv
 import os
@@ -22,6 +22,7 @@ with open("dual.csv", "w") as dual:
                 dual.write(f"{region},{code},N{rng.choice(new_codes)}\n")
 
 old_totals = collections.Counter()
+code_totals = collections.Counter()
 files = []
 for year in range(1968, 2008):
     files.append(f"{year}.csv")
@@ -34,11 +35,13 @@ for year in range(1968, 2008):
                 else:
                     count = rng.randrange(5000)
                     old_totals[region, str(year)] += count
+                    code_totals[code] += count
                 table.write(f"{region},{year},{code},{count}\n")
 
 command = [os.environ["PROGRAM"], "series", "--dual", "dual.csv", "-o", "new.csv", *files]
 report = subprocess.run(command, check=True, stderr=subprocess.PIPE, text=True).stderr
-assert [line.split()[3] for line in report.splitlines()] == old_codes[-5:], report
+reported = [(words[3], int(words[9])) for words in map(str.split, report.splitlines())]
+assert reported == [(code, code_totals[code]) for code in old_codes[-5:]], report
 
 new_totals = collections.Counter()
 with open("new.csv") as series:
