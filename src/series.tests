@@ -145,6 +145,30 @@ test "no count depends on a figure that isn't known" (
   }
 }
 
+// Rewrites a file as another program might: with an extra column, the columns moved along by
+// `turns`, CR LF, and each cell in quotes and spaces.
+fn relaid(text: Str, turns: Size) -> Text {
+  var out = ""
+  for at, line in text.lines() {
+    cells = line.split(',').map(cell => "\" {cell} \"") + ["\"note, \"\"{at}\"\"\n\""]
+    first = turns % cells.size
+    out.add((cells[first..] + cells[..first]).join(",") + "\r\n")
+  }
+
+  out
+}
+
+test "the layout of the files doesn't change the output" (
+  records: List<Record>,
+  drawn: List<Row>,
+  threshold: Threshold,
+  turns: u8,
+) {
+  rows = without_repeats(drawn)
+  expect run(relaid(dual_text(records), turns), relaid(table_text(rows), turns), threshold)
+    == model(records, rows, threshold)
+}
+
 test "a damaged file is read or refused, and never ends in a panic" (
   position: u16,
   byte: u8?,
