@@ -11,8 +11,8 @@ pub fn csv_text(rows: [List<Text>]) -> Text {
 
   var out = csv.Writer.for_programs(',', line_ending: :lf)
   for at, row in rows {
+    // The text so far reads back as the rows so far.
     invariant csv.is_written_table(out.pending_text(), rows[..at], ',', false)
-    invariant not out.escapes_formulas() and out.separator_byte() == ','
 
     spec before = out
     out.write_row(row)

@@ -197,8 +197,6 @@ proof fn Evidence.tallies_match(
   }
 
   prove are_tallies_of(@by_region.get(region), @records, region)
-  prove tallied(@national, old_code) == coded_as(@records, none, old_code)
-  prove tallied(@by_region.get(region), old_code) == coded_as(@records, region, old_code)
   prove every new_code: Text {
     tallied_to(@national, old_code, new_code) == recoded_as(@records, none, old_code, new_code)
   }

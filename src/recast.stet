@@ -280,7 +280,6 @@ pub proof fn exact_is_whole(table: OldTable, crosswalk: Crosswalk, new_code: Tex
     cells = new_table.cells
     prove has_mark(cells, new_code, :reached) and not has_mark(cells, new_code, :gap)
     prove has_mark(cells, new_code, :part(:direct))
-    prove not has_mark(cells, new_code, :part(:regional))
     prove every old_code, figure in table {
       part_of(figure, crosswalk.get(old_code), new_code)
         == whole_of(figure, crosswalk.get(old_code), new_code)

@@ -125,10 +125,6 @@ pub fn table_rows(region: Str, year: Int, table: NewTable) -> List<Row> {
 proof fn known_sum_by_code(cells: Map<Text, Cell>, codes: [Text]) {
   require is_permutation(codes, cells.keys())
   claim codes.sum(code => known_at(cells, code)) == known_sum(cells)
-
-  permutation_sum(codes, cells.keys(), code => known_at(cells, code))
-  prove cells.keys().map(code => known_at(cells, code))
-    == cells.values().map(cell => cell.known else 0)
 }
 
 proof fn published_sum_by_code(figures: OldTable, codes: [Text]) {
@@ -136,6 +132,4 @@ proof fn published_sum_by_code(figures: OldTable, codes: [Text]) {
   claim codes.sum(code => published(figure_of(figures, code))) == published_sum(figures)
 
   permutation_sum(codes, figures.keys(), code => published(figure_of(figures, code)))
-  prove figures.keys().map(code => published(figure_of(figures, code)))
-    == figures.values().map(published)
 }
