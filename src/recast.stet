@@ -99,7 +99,7 @@ spec fn is_exact(cells: Map<Text, Cell>, new_code: Text) -> Bool {
   cells.get(new_code) is some(cell) and cell.gap is none and not cell.basis.is_estimate
 }
 
-pub spec fn known_at(cells: Map<Text, Cell>, new_code: Text) -> Int {
+spec fn known_at(cells: Map<Text, Cell>, new_code: Text) -> Int {
   cells.get(new_code)?.known else 0
 }
 

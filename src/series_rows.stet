@@ -3,10 +3,7 @@ part series_rules
 
 import ./evidence { Crosswalk }
 import ./figures { Count, Figure }
-import ./recast {
-  Cell, NewTable, OldTable, figure_of, has_mark, known_at, known_sum, published, published_sum,
-  recast,
-}
+import ./recast { Cell, NewTable, OldTable, has_mark, known_sum, published, published_sum, recast }
 
 pub const header = "region,year,new_code,count,quality,partial_count,basis,unassigned_old_code\n"
 
@@ -20,7 +17,7 @@ const partial_column = 5
 const basis_column = 6
 const old_code_column = 7
 
-type Row = List<Text> where it.size == 8
+type Row = [Text; 8]
 
 // A partial count that relies on a split needs both marks.
 fn quality(cell: Cell) -> Text {
@@ -76,15 +73,24 @@ spec fn businesses_in(row: Row) -> Int {
   (parsed_int(row[count_column]) else 0) + (parsed_int(row[partial_column]) else 0)
 }
 
+fn by_code<V: Copy>(map: Map<Text, V>) -> List<MapEntry<Text, V>> {
+  claim is_permutation(result, map.entry_list())
+  claim every at in 1..result.size { result[at - 1].key <= result[at].key }
+
+  var entries = map.entry_list()
+  entries.sort_by(entry => entry.key[..])
+  entries
+}
+
 pub fn table_rows(region: Str, year: Int, table: NewTable) -> List<Row> {
-  spec new_codes = table.cells.keys().sorted()
-  spec old_codes = table.unassigned.keys().sorted()
+  spec cells = by_code(table.cells)
+  spec unassigned = by_code(table.unassigned)
 
   // There's a row for each new code and then one for each unassigned old code, and no others.
-  claim result.size == new_codes.size + old_codes.size
-  claim every at, code in new_codes { shows_cell(result[at], code, table.cells[code]) }
-  claim every at, code in old_codes {
-    shows_unassigned(result[new_codes.size + at], code, table.unassigned[code])
+  claim result.size == cells.size + unassigned.size
+  claim every at, entry in cells { shows_cell(result[at], entry.key, entry.value) }
+  claim every at, entry in unassigned {
+    shows_unassigned(result[cells.size + at], entry.key, entry.value)
   }
 
   claim every row in result {
@@ -93,43 +99,30 @@ pub fn table_rows(region: Str, year: Int, table: NewTable) -> List<Row> {
 
   claim result.sum(businesses_in) == known_sum(table.cells) + published_sum(table.unassigned)
 
+  year_cell = "{year}"
   var rows = List<Row>()
-  for at, code in table.cells.keys().sorted() {
-    invariant rows.sum(businesses_in) == new_codes[..at].sum(done => known_at(table.cells, done))
+  rows.reserve(table.cells.size + table.unassigned.size)
+  for at, entry in by_code(table.cells) {
+    invariant rows.sum(businesses_in) == cells[..at].sum(done => done.value.known else 0)
 
-    cell = table.cells[code]
+    cell = entry.value
     count = number_or_blank(cell.count())
     partial = number_or_blank(cell.partial())
     basis = if cell.known is none { "" } else { cell.basis.name }
-    rows.push([region, "{year}", code, count, quality(cell), partial, basis, ""])
+    rows.push([region, year_cell, entry.key, count, quality(cell), partial, basis, ""])
   }
 
-  proof known_sum_by_code(table.cells, new_codes)
-  for at, code in table.unassigned.keys().sorted() {
+  for at, entry in by_code(table.unassigned) {
     invariant rows.sum(businesses_in)
-      == known_sum(table.cells)
-        + old_codes[..at].sum(done => published(figure_of(table.unassigned, done)))
+      == known_sum(table.cells) + unassigned[..at].sum(done => published(done.value))
 
-    (count, mark): (Text, Text) = match table.unassigned[code] {
+    (count, mark): (Text, Text) = match entry.value {
       :published(number) => ("{number}", "exact")
       :unknown(gap) => ("", gap.name)
     }
 
-    rows.push([region, "{year}", "", count, mark, "", "unassigned", code])
+    rows.push([region, year_cell, "", count, mark, "", "unassigned", entry.key])
   }
 
-  proof published_sum_by_code(table.unassigned, old_codes)
   rows
-}
-
-proof fn known_sum_by_code(cells: Map<Text, Cell>, codes: [Text]) {
-  require is_permutation(codes, cells.keys())
-  claim codes.sum(code => known_at(cells, code)) == known_sum(cells)
-}
-
-proof fn published_sum_by_code(figures: OldTable, codes: [Text]) {
-  require is_permutation(codes, figures.keys())
-  claim codes.sum(code => published(figure_of(figures, code))) == published_sum(figures)
-
-  permutation_sum(codes, figures.keys(), code => published(figure_of(figures, code)))
 }

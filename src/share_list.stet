@@ -8,8 +8,8 @@ const header = "region,old_code,new_code,records,all_records,share,basis\n"
 // No record has a blank region, so this one gets the shares of the whole country.
 const whole_country = ""
 
-fn crosswalk_rows(region: Str, crosswalk: Crosswalk) -> List<List<Text>> {
-  var rows = List<List<Text>>()
+fn crosswalk_rows(region: Str, crosswalk: Crosswalk) -> List<[Text; 7]> {
+  var rows = List<[Text; 7]>()
   for old_code in crosswalk.keys().sorted() {
     shares = crosswalk[old_code]
     all_records = shares.flows.sum(flow => flow.records)
