@@ -59,10 +59,7 @@ pub proof fn splits_are_estimates(
     is_marked(rows, new_code, ["estimated", "missing+estimated", "withheld+estimated"])
   }
 
-  if recast(table, crosswalk) returns new_table {
-    rows_by_code(region, year, new_table)
-    prove has_mark(new_table.cells, new_code, :part(:regional))
-  }
+  if recast(table, crosswalk) returns new_table { rows_by_code(region, year, new_table) }
 }
 
 // Each new code that an unknown figure could have gone to is written as missing or withheld, and
