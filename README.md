@@ -57,21 +57,52 @@ no record could assign. Its `count` and `partial_count` columns add up to the pu
 | `unassigned` | has no records. The row names it in `unassigned_old_code` |
 
 ## What's proved, and what's tested
-Proved, for any one table and the shares that it's given:
-- The new counts, the partial counts and the unassigned counts add up to the published old counts.
-- When a published count's code flows to several new codes, each of them is marked as estimated.
-- When a figure is missing, withheld or has no row, each new code that it flows to has no count,
-  and isn't marked as exact.
-- Just the old codes that have no shares are unassigned, and their figures are unchanged.
+The proofs start from the records and figures that were read, and end at the CSV text of each table.
 
-Proved, for any one old code and the numbers of its records:
-- It flows to every new code that it reaches anywhere in the country.
-- A split uses the region's records if they're enough, and otherwise the country's.
-- Each part of a split is a whole number, less than one away from its exact share.
+**The shares,** proved for any records (src/evidence.stet, src/shares.stet):
+- Each record is counted under its own region and codes. An old code has shares just if it has
+  records, and flows to just the new codes that they reach anywhere in the country.
+- A split uses the region's own records if they're enough, and otherwise the country's. Its `basis`
+  is as the table above says.
+- A new code's part of a count is a whole number, less than one away from its exact share.
 
-The rest is only tested: reading the files, counting the records, giving each table its region's
-shares, adding each part to the right new code, marking no more figures than need it, writing the
-rows and the report, and replacing the output file all at once. The series is compared with a plain
-model on generated files. Overflow is checked at run time.
+**The figures,** proved for any table and shares (src/recast.stet, src/series.stet):
+- Each table is recast with its own region's shares.
+- A new code gets its part of each published count, and nothing else. If it's `exact`, that's the
+  sum of the whole old counts that flow to it.
+- A new code has the marks and the weakest basis of the old figures that flow to it, and no others.
+
+**The rows,** proved of the text in their cells (src/series_rows.stet, src/series_rules.stet):
+- A table has a row for each new code and each unassigned old code, and no others. `count` and
+  `partial_count` add up to its published old counts.
+- A new code that gets a part of a split, or of a count with thin evidence, is marked as estimated.
+- When a figure is missing, withheld or has no row, each new code that it flows to has a blank
+  count. That's marked as withheld if any such figure is, and otherwise as missing. Its
+  `partial_count` is blank too, unless a published count flows there.
+- An old figure has an unassigned row just if its code has no shares. The row shows its number, or
+  a blank and its mark.
+- The CSV text reads back as those cells, whatever the names hold (src/csv_text.stet).
+
+**Also proved:**
+- A cell is only read as a count if it spells that number, so no blank or mark becomes a zero.
+- The report has a line for each old code of the tables that has no records, with the sum of its
+  published counts over all regions and years. It says so if any of its figures is unknown.
+- No file is written but the output, and only once the system has said that it isn't an input.
+  Another program could still move a file between that check and the save.
+
+**Only tested:**
+- Reading the files into records and tables, and passing on the options.
+- That the header names the right columns, and that each table's text reaches the output once and
+  in order.
+- Which parts of a split are rounded up.
+- Printing the report, and its lines about regions with no records and figures with no row.
+- The rows that `shares` lists.
+- That a run which fails leaves the output file as it was.
+
+The series, the report and the list of shares are compared with plain models on generated files.
+
+**Checked at run time:** overflow, and that a split has records to go by. The proofs about results
+cover the runs that finish, and don't rule out a panic. Totals that are too large are refused as
+they're read.
 
 The inputs are held in memory. 10 million old figures and 3 million records took 9 seconds and 1 GB.
