@@ -42,3 +42,9 @@ test "other mistakes are refused, with their lines" {
   expect read_evidence("region,old_code,new_code\nN,52\n") fails Mistake { line: 2, .. }
   expect read_evidence("region,old_code,new_code,Region\n") fails Mistake { line: 1, .. }
 }
+
+test "the header of a second file isn't taken for a business" {
+  north = "region,old_code,new_code\nNorth,52,47\n"
+  south = each("region,old_code,new_code\nSouth,52,95\n", "region,new_code,old_code\nSouth,95,52\n")
+  expect mistake_in(north + south) == "3: this row is a second header"
+}
