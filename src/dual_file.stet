@@ -14,6 +14,11 @@ pub fn read_evidence(text: Str) -> Evidence {
 
   var evidence = Evidence.new(), first_year: Int? = none
   while rows.next() {
+    // It can't just be skipped, since the rows below it may have their columns in another order.
+    if rows.is_header_row([region, old_code, new_code]) {
+      fail rows.mistake("this row is a second header")
+    }
+
     // A second year would count the same businesses twice, and make thin evidence look firm.
     if year is some(column) {
       this_year = rows.whole_number(column)

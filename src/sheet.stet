@@ -12,6 +12,8 @@ fn syntax_mistake(error: csv.ParseError) -> Mistake {
   Mistake { line: error.line, message: "{error.kind.message()}" }
 }
 
+fn is_heading(cell: Str, name: Str) -> Bool { unicode.trim(cell).equals_no_case_ascii(name) }
+
 pub fn Sheet.open(text: Str) -> Sheet {
   var reader = csv.named_reader(text, ',') catch e { fail syntax_mistake(e) }
   reader.rename_columns(name => unicode.trim(name).lower_ascii()) catch e { fail syntax_mistake(e) }
@@ -29,6 +31,14 @@ pub fn Sheet.column(self, name: Str) -> Column {
 // Moves to the next row, and returns false if there's none.
 pub fn Sheet.next(edit self) -> Bool {
   @reader.next() catch e { fail syntax_mistake(e) }
+}
+
+// Whether the current row has the names of all these columns, in any order. Where files have been
+// joined, a header may still have its byte-order mark.
+pub fn Sheet.is_header_row(self, columns: [Column]) -> Bool {
+  columns.all(
+    column => @reader.row.any(cell => is_heading(cell.trim_prefix("\u{feff}"), column.name))
+  )
 }
 
 pub fn Sheet.mistake(self, message: Str) -> Mistake { Mistake { line: @reader.line, message } }
