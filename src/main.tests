@@ -106,6 +106,18 @@ test "the report adds up what's unassigned, and never calls an unknown amount 0"
   })
 }
 
+test "an unassigned code that has no row in a table isn't taken for zero there" with scenarios {
+  with_tool(() => {
+    write_file("dual", "region,old_code,new_code\nN,15,10\n")
+    write_file("old", "region,year,old_code,count\nN,1990,15,2\nN,1990,99,4\nN,1991,15,2\n")
+    expect run_command("series -d dual old").stderr == """
+      recast: old code 99 has no dual-coded records. Unassigned: 4 in 1 table
+      recast: old code 99 has no row in 1 table, where it counts as missing
+
+      """
+  })
+}
+
 test "the shares are listed for the whole country, and then for each region" with scenarios {
   expected = """
     region,old_code,new_code,records,all_records,share,basis
