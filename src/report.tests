@@ -49,6 +49,7 @@ test "the report matches the model" (
   threshold: Threshold,
 ) {
   rows = without_repeats(drawn)
+  tables = Set.of(rows.map(row => (row.region, row.year)))
   var expected = List<Text>()
   for code in OldCode.all {
     given = rows.filter(row => row.code == code)
@@ -56,6 +57,13 @@ test "the report matches the model" (
     expected.push(
       "old code {code.name} has no dual-coded records. Unassigned: {model_amounts(given)}"
     )
+
+    absent_from = tables.size - given.size
+    if absent_from > 0 {
+      expected.push(
+        "old code {code.name} has no row {in_tables(absent_from)}, where it counts as missing"
+      )
+    }
   }
 
   for region in Region.all {
@@ -79,4 +87,22 @@ test "the report matches the model" (
   }
 
   expect lines == expected
+}
+
+test "leaving out a figure never goes unreported, if another table has its code" (
+  records: List<Record>,
+  drawn: List<Row>,
+  threshold: Threshold,
+) {
+  rows = without_repeats(drawn)
+  for left_out in rows {
+    others = rows.filter(row => row != left_out)
+    has_table = others.any(row => row.region == left_out.region and row.year == left_out.year)
+    if not has_table or not others.any(row => row.code == left_out.code) { continue }
+
+    // The report differs from the one for a zero, and says that something is missing.
+    lines = report_lines(records, others, threshold)
+    with_zero = report_lines(records, others + [Row { ..left_out, entry: :number(0) }], threshold)
+    expect lines.any(line => line.contains("missing") and not with_zero.has(line))
+  }
 }
