@@ -44,7 +44,8 @@ SPEC.md leaves these open. Each has the answer that the program gives today.
   - a table's counts, or all the records, adding up to more than 2^63 - 1
 - A dual-coded row with a count of 0 is no evidence of a flow.
 - The report also names each region that has no dual-coded records, and counts the figures that have
-  no row, since either can come from a name that's spelled in two ways.
+  no row, since either can come from a name that's spelled in two ways. Those of an unassigned code
+  are counted on a line of their own.
 - The report follows the output. If standard error can't be written, the report is lost and the run
   still succeeds, since the output has a row for each unassigned figure.
 - `shares` lists the whole country first, with a blank region. It shows numbers of records however

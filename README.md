@@ -16,8 +16,9 @@ Build it with `stet build`, which writes tmp/main. Then:
     South,1990,47.9,,withheld+estimated,6,national,
     South,1990,95.2,4,estimated,,national,
     recast: old code 99.0 has no dual-coded records. Unassigned: 4 in 1 table
+    recast: old code 99.0 has no row in 1 table, where it counts as missing
 
-The last line is the report, which goes to standard error. To review the shares themselves:
+The last two lines are the report, which goes to standard error. To review the shares themselves:
 
     $ tmp/main shares --dual example/dual.csv
 

@@ -41,6 +41,7 @@ const expected_series = header + """
 
 const expected_report = """
   recast: old code 99 has no dual-coded records. Unassigned: 4 in 1 table
+  recast: old code 99 has no row in 1 table, where it counts as missing
   recast: figures that have no row count as missing: 1, such as 15 in South in 1990
 
   """
@@ -99,6 +100,7 @@ test "the report adds up what's unassigned, and never calls an unknown amount 0"
       stderr: """
         recast: old code A has no dual-coded records. Unassigned: 18446744073709551614 in 2 tables, and an unknown number in 1 table
         recast: old code B has no dual-coded records. Unassigned: an unknown number in 1 table
+        recast: old code B has no row in 2 tables, where it counts as missing
         recast: region West has no dual-coded records, so it gets the national shares
 
         """,

@@ -12,6 +12,7 @@ type Unassigned {
 }
 
 pub type Report {
+  tables: Int = 0,
   unassigned: Map<Text, Unassigned> = Map(),
   regions_without_records: List<Text> = [],
   absent_rows: Int = 0,
@@ -46,6 +47,7 @@ pub fn Report.new() -> Report {
   Report {}
 }
 
+// Call this once for each table, even if it has nothing unassigned.
 pub fn Report.note_unassigned(edit self, figures: Map<Text, Figure>) {
   claim every code: Text {
     every measure: Measure {
@@ -54,6 +56,7 @@ pub fn Report.note_unassigned(edit self, figures: Map<Text, Figure>) {
     }
   }
 
+  @tables += 1
   for old_code, figure in figures {
     invariant every code: Text {
       every measure: Measure {
@@ -117,8 +120,19 @@ pub fn Report.lines(self) -> List<Text> {
   claim every old_code, total in @unassigned { result.has(unassigned_line(old_code, total)) }
 
   var lines = List<Text>()
-  for old_code in @unassigned.keys().sorted() {
-    lines.push(unassigned_line(old_code, @unassigned[old_code]))
+  codes = @unassigned.keys().sorted()
+  for at, old_code in codes {
+    invariant every code in codes[..at] { lines.has(unassigned_line(code, @unassigned[code])) }
+
+    total = @unassigned[old_code]
+    lines.push(unassigned_line(old_code, total))
+
+    // No new code is marked for these gaps, so only the report can show them.
+    absent_from = @tables - total.published - total.unknown
+    if absent_from > 0 {
+      tables = absent_from.with_noun("table", "tables")
+      lines.push("old code {old_code} has no row in {tables}, where it counts as missing")
+    }
   }
 
   for region in @regions_without_records {
