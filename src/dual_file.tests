@@ -48,3 +48,9 @@ test "the header of a second file isn't taken for a business" {
   south = each("region,old_code,new_code\nSouth,52,95\n", "region,new_code,old_code\nSouth,95,52\n")
   expect mistake_in(north + south) == "3: this row is a second header"
 }
+
+test "columns that aren't read can share a name" {
+  text = "region,old_code,label,new_code,label\nNorth,52,Retail,47,Shops\n"
+  expect mistake_in(text) == "none"
+  expect records_of_52(text) == [1]
+}
