@@ -169,6 +169,39 @@ test "the layout of the files doesn't change the output" (
     == model(records, rows, threshold)
 }
 
+// There are few headings, so that they often repeat.
+table OtherColumn | heading: Str {
+  label           | "label"
+  capital_label   | "Label"
+  blank           | ""
+  space           | " "
+  near_miss       | "counts"
+}
+
+fn with_columns(text: Str, before: [OtherColumn], after: [OtherColumn]) -> Text {
+  var out = ""
+  for at, line in text.lines() {
+    left = before.map(column => if at == 0 { "{column.heading}," } else { "7," })
+    right = after.map(column => if at == 0 { ",{column.heading}" } else { ",7" })
+    out.add("{left.join("")}{line}{right.join("")}\n")
+  }
+
+  out
+}
+
+test "other columns don't change the output, whatever they're called" (
+  records: List<Record>,
+  drawn: List<Row>,
+  threshold: Threshold,
+  before: List<OtherColumn>,
+  after: List<OtherColumn>,
+) {
+  rows = without_repeats(drawn)
+  dual = with_columns(dual_text(records), before, after)
+  old_rows = with_columns(table_text(rows), before, after)
+  expect run(dual, old_rows, threshold) == model(records, rows, threshold)
+}
+
 test "a damaged file is read or refused, and never ends in a panic" (
   position: u16,
   byte: u8?,

@@ -68,3 +68,21 @@ test "a row that only resembles a header is read" {
   row = each("7,Region,52,47", "region,ID,old_code,47", "new_code,North,old_code,47")
   expect mistake_in(:dual, "id,region,old_code,new_code\n{row}\n") is none
 }
+
+test "a column that's read can't be there twice" (kind: Kind, spelling: Spelling, seed: u64) {
+  // The dual-coded records can have a year and a count too.
+  columns: List<Text> = ["region", "year", "old_code", "new_code", "count"]
+  for repeated in columns {
+    text = file_of(shuffled(columns + [repeated], seed), spelling, "1")
+    is_read = kind == :dual or repeated != "new_code"
+    expect mistake_in(kind, text)?.line == if is_read { some(1) } else { none }
+  }
+}
+
+test "a row has to have a cell for each column, even for one that isn't read" {
+  kind = each(Kind.all)
+  columns = columns_of(kind) + ["note"]
+  row = List.filled(columns.size + each(-2, -1, 1), "1").join(",")
+  expect mistake_in(kind, header_of(columns, :plain) + row)
+    == Mistake { line: 2, message: "a row has a different number of cells than the header" }
+}
