@@ -37,6 +37,7 @@ SPEC.md leaves these open. Each has the answer that the program gives today.
   to stop a spreadsheet from converting them.
 - The first mistake in a file stops the run before anything is written. These are mistakes:
   - a blank region or code, or a figure that's given twice
+  - two columns with the same name, if it's one that's read
   - a second header row, as when files are joined, since its columns may be in another order
   - a count of `-`, which means zero in some tables and "not available" in others
   - a count in the dual-coded records that's missing or withheld

@@ -4,7 +4,7 @@ import unicode
 
 pub data Mistake { line: Int, message: Text }
 
-pub type Sheet { reader: csv.Reader }
+pub type Sheet { reader: csv.Reader, headings: List<Text> }
 
 pub type Column { name: Text, position: Size }
 
@@ -14,14 +14,20 @@ fn syntax_mistake(error: csv.ParseError) -> Mistake {
 
 fn is_heading(cell: Str, name: Str) -> Bool { unicode.trim(cell).equals_no_case_ascii(name) }
 
+// This doesn't use csv.named_reader, which refuses a repeated name even if nobody reads its column.
 pub fn Sheet.open(text: Str) -> Sheet {
-  var reader = csv.named_reader(text, ',') catch e { fail syntax_mistake(e) }
-  reader.rename_columns(name => unicode.trim(name).lower_ascii()) catch e { fail syntax_mistake(e) }
-  Sheet { reader }
+  var reader = csv.reader(text, ',')
+  has_header = reader.next() catch e { fail syntax_mistake(e) }
+  headings: List<Text> = if has_header { copy reader.row } else { [] }
+  Sheet { reader, headings }
 }
 
 pub fn Sheet.optional_column(self, name: Str) -> Column? {
-  Column { name, position: try @reader.names.find_where(each_name => each_name == name) }
+  if @headings.count(heading => is_heading(heading, name)) > 1 {
+    fail @mistake("there's more than one column called \"{name}\"")
+  }
+
+  Column { name, position: try @headings.find_where(heading => is_heading(heading, name)) }
 }
 
 pub fn Sheet.column(self, name: Str) -> Column {
@@ -30,7 +36,12 @@ pub fn Sheet.column(self, name: Str) -> Column {
 
 // Moves to the next row, and returns false if there's none.
 pub fn Sheet.next(edit self) -> Bool {
-  @reader.next() catch e { fail syntax_mistake(e) }
+  has_row = @reader.next() catch e { fail syntax_mistake(e) }
+  if has_row and @reader.row.size != @headings.size {
+    fail @mistake("a row has a different number of cells than the header")
+  }
+
+  has_row
 }
 
 // Whether the current row has the names of all these columns, in any order. Where files have been
