@@ -14,6 +14,17 @@ SPEC.md leaves these open. Each has the answer that the program gives today.
   all of them lose their count when it's missing or withheld.
 - **Is a code exact if its few records all went one way?** No. If even the national evidence is thin,
   it's still used, but the figure is an estimate.
+- **Is a figure exact while its table has an unassigned amount?** Yes, though some of that amount may
+  belong in it, and even if the amount is withheld. Otherwise one such code would leave nothing exact.
+- **Does an unassigned code get a row in a table that lacks it?** No, only the report tells of that
+  gap. Otherwise a code that's mistyped once would add a `missing` row to every table.
+- **Can `NA`, `..` or `Total` be a code or a region in the dual-coded records?** Yes, any text can,
+  with no warning. So such a new code takes a share of the counts, and a region of totals counts
+  each record twice, which can make thin evidence look firm. Refusing them needs a list of names.
+- **Is a column of numbers a count if it isn't called `count`?** No, it's ignored, and each row is one
+  business. So a cross-tabulation with a `businesses` column gives even shares, with no warning.
+- **Should rounding even out over regions?** No, each figure is rounded by itself. If 100 regions
+  each have one business of a code that splits 55 to 45, the series shows 100 and 0.
 
 ## Rules that must always hold
 1. No business is lost or invented: for every region and year, the new counts plus the unassigned
@@ -23,7 +34,7 @@ SPEC.md leaves these open. Each has the answer that the program gives today.
 4. A region's own shares are used when it has enough records, and the national ones when it hasn't.
 5. Each part of a split is a whole number, less than one business away from its exact share.
 6. A count is left unassigned only if no record shows where its code went, and it's always reported.
-7. A run that fails leaves the output file as it was, and no run overwrites one of its inputs.
+7. A run that fails leaves the `--out` file as it was, and `--out` never overwrites an input.
 
 ## Other rules
 - A split is rounded by largest remainder. A tie goes to the new code that sorts first, so the order
@@ -49,5 +60,8 @@ SPEC.md leaves these open. Each has the answer that the program gives today.
   are counted on a line of their own.
 - The report follows the output. If standard error can't be written, the report is lost and the run
   still succeeds, since the output has a row for each unassigned figure.
+- Standard output isn't compared with the inputs, so `>> old.csv` adds the series to that table.
+- A run that's interrupted as it saves leaves a hidden file beside `--out`, until the next save.
+- A file needn't end in a line break, so one that's cut short in its last count reads as a smaller one.
 - `shares` lists the whole country first, with a blank region. It shows numbers of records however
   small they are, so it may not be fit to publish.

@@ -35,7 +35,8 @@ Files are CSV in UTF-8, with a header row. Columns can be in any order, and othe
   `withheld`). A code that has no row in a region's year is missing too. Leave out rows of totals,
   which would be taken for a code.
 - **Dual-coded records** have `region,old_code,new_code`, with a row for each business. With a
-  `count` column, a row stands for that many.
+  column called `count`, a row stands for that many. Leave out rows of totals here too, and records
+  whose code isn't known: `Total` and `NA` would be taken for a code or a region.
 
 ## Output
 Each region and year has a row for each new code, and then one for each old code in its table that
@@ -85,11 +86,13 @@ The proofs start from the records and figures that were read, and end at the CSV
 - The CSV text reads back as those cells, whatever the names hold (src/csv_text.stet).
 
 **Also proved:**
-- A cell is only read as a count if it spells that number, so no blank or mark becomes a zero.
+- An old table's cell is only read as a count if it spells that number, so no blank or mark becomes
+  a zero.
 - The report has a line for each old code of the tables that has no records, with the sum of its
-  published counts over all regions and years. It says so if any of its figures is unknown.
-- No file is written but the output, and only once the system has said that it isn't an input.
-  Another program could still move a file between that check and the save.
+  published counts over all regions and years. It says so if any of its rows is missing or withheld.
+- No file is written but the output, and `--out` only once the system has said that it isn't an
+  input. Another program could still move a file between that check and the save. Standard output
+  isn't checked, so don't redirect it to an input.
 
 **Only tested:**
 - Reading the files into records and tables, and passing on the options.
