@@ -200,3 +200,47 @@ test "two runs that save to one file act as if one ran after the other" with sce
     check_concurrent("series -d dual old -o new", "series -d dual old -o new --min-records 4")
   })
 }
+
+const hundred_in_north = "region,year,old_code,count\nNorth,1990,52,100\n"
+
+// Expects both commands to stop at these dual-coded rows, and to write nothing.
+fn expect_refusal(rows: Str, message: Str) {
+  with_tool(() => {
+    write_file("dual", "region,old_code,new_code,count\n{rows}")
+    write_file("old", hundred_in_north)
+    for command in ["series -d dual old", "shares -d dual"] {
+      expect run_command(command) == failure(1, message)
+      expect run_command("{command} -o new") == failure(1, message)
+      expect read_file("new") == "earlier"
+    }
+  })
+}
+
+test "a code that isn't known doesn't become an industry" with scenarios {
+  expect_refusal(
+    "North,52,47,30\nNorth,52,NA,10\n",
+    "dual:3: the new_code \"NA\" stands for a code that isn't known",
+  )
+}
+
+test "a code that isn't known is refused even with a count of 0" with scenarios {
+  expect_refusal(
+    "North,52,47,30\nNorth,52,95,10\nNorth, .. ,47,0\n",
+    "dual:4: the old_code \"..\" stands for a code that isn't known",
+  )
+}
+
+test "lettered codes, a region NA and a code Totals are ordinary names" with scenarios {
+  with_tool(() => {
+    write_file("dual", "region,old_code,new_code,count\nNA,D,C,30\nNA,D,J,10\nNA,x,Totals,12\n")
+    write_file("old", "region,year,old_code,count\nNA,1990,D,100\nNA,1990,x,7\n")
+    expect run_command("series -d dual old") == CommandResult {
+      stdout: header + """
+        NA,1990,C,75,estimated,,regional,
+        NA,1990,J,25,estimated,,regional,
+        NA,1990,Totals,7,exact,,direct,
+
+        """,
+    }
+  })
+}
