@@ -1,3 +1,4 @@
+import ./samples { Few, Record, dual_text }
 import ./sheet { Mistake }
 
 fn records_of_52(text: Str) -> List<Int> {
@@ -53,4 +54,68 @@ test "columns that aren't read can share a name" {
   text = "region,old_code,label,new_code,label\nNorth,52,Retail,47,Shops\n"
   expect mistake_in(text) == "none"
   expect records_of_52(text) == [1]
+}
+
+type NameColumn = region | old_code | new_code
+type Padding = bare | spaces | other_spaces | quoted
+
+table Word  | text: Str  | is_code: Bool {
+  na        | "NA"       | false
+  missing   | "missing"  | false
+  withheld  | "withheld" | false
+  two_dots  | ".."       | false
+  dots      | "..."      | false
+  colon     | ":"        | false
+  star      | "*"        | false
+  x         | "x"        | true
+  c         | "c"        | true
+  every_one | "All"      | true
+  totals    | "Totals"   | true
+  unknown   | "Unknown"  | true
+  slashed   | "N/A"      | true
+  longer    | "NA1"      | true
+  one_dot   | "."        | true
+  four_dots | "...."     | true
+  dash      | "-"        | true
+}
+
+// Each bit of `capitals` gives the case of one letter.
+fn recased(word: Str, capitals: u8) -> Text {
+  var text = ""
+  for at in 0..word.size {
+    letter = word[at..at + 1]
+    text.add(if ((capitals >> at) & 1) == 1 { letter.upper_ascii() } else { letter.lower_ascii() })
+  }
+
+  text
+}
+
+fn padded(name: Str, padding: Padding) -> Text {
+  match padding {
+    :bare => name
+    :spaces => " {name}  "
+    :other_spaces => "\t{name}\u{a0}"
+    :quoted => "\" {name} \""
+  }
+}
+
+test "a word is refused just where it can't be a name, however it's written" (
+  above: List<Record>,
+  capitals: u8,
+  padding: Padding,
+  count: Few,
+) {
+  for word in Word.all {
+    for column in NameColumn.all {
+      name = recased(word.text, capitals)
+      var cells: List<Text> = ["North", "52", "47", "{count}"]
+      cells[Int(column)] = padded(name, padding)
+      mistake = mistake_in(dual_text(above) + cells.join(",") + "\nNorth,52,95,1\n")
+      if column == :region or word.is_code {
+        expect mistake == "none"
+      } else {
+        expect mistake.starts_with("{above.size + 2}: the {column.name} \"{name}\" ")
+      }
+    }
+  }
 }

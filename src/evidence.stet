@@ -11,12 +11,20 @@ type Tallies = Map<Text, Tally>
 // A row of the dual-coded records, which stands for `count` businesses.
 pub data Record { region: Text, old_code: Text, new_code: Text, count: Count }
 
+// Old tables also have x and c as marks, but here those are codes, since sections are lettered.
+const unknown_code_words: List<Text> = ["na", "missing", "withheld", "..", "...", ":", "*"]
+
+pub fn is_unknown_code(name: Str) -> Bool {
+  unknown_code_words.any(word => name.equals_no_case_ascii(word))
+}
+
 pub type Evidence {
   national: Tallies = Map(),
   by_region: Map<Text, Tallies> = Map(),
   total: Count = 0,  // No tally can overflow as long as this doesn't.
   pub readonly records: ProofOnly<List<Record>> = proof_only([]),  // All that were added.
 }
+  claim every record in @records { are_real_names(record.old_code, record.new_code) }
   claim @total == @records.sum(record => record.count)
   // A code is only tallied if it has records.
   claim every _, tally in @national {
@@ -24,6 +32,11 @@ pub type Evidence {
   }
   claim are_tallies_of(@national, @records, none)
   claim every region: Text { are_tallies_of(@by_region.get(region), @records, region) }
+
+// Whether a record's names can be those of a business.
+spec fn are_real_names(old_code: Text, new_code: Text) -> Bool {
+  not is_unknown_code(old_code) and not is_unknown_code(new_code)
+}
 
 // The businesses with an old code, in one region or else in the whole country.
 pub spec fn coded_as(records: [Record], region: Text?, old_code: Text) -> Int {
@@ -87,6 +100,8 @@ fn add_to(edit tallies: Tallies, old_code: Str, new_code: Str, records: Count) {
 }
 
 pub fn Evidence.add(edit self, region: Str, old_code: Str, new_code: Str, records: Count) {
+  proved require are_real_names(old_code, new_code)
+
   // The records are counted under their own region and codes, and are only refused if there are too
   // many.
   claim if succeeds and records > 0 {
