@@ -35,8 +35,12 @@ Files are CSV in UTF-8, with a header row. Columns can be in any order, and othe
   `withheld`). A code that has no row in a region's year is missing too. Leave out rows of totals,
   which would be taken for a code.
 - **Dual-coded records** have `region,old_code,new_code`, with a row for each business. With a
-  column called `count`, a row stands for that many. Leave out rows of totals here too, and records
-  whose code isn't known: `Total` and `NA` would be taken for a code or a region.
+  column called `count`, a row stands for that many. Leave out rows of totals here too: `Total`
+  would be taken for a code or a region.
+  - A code that isn't known is a mistake: blank, `NA`, `missing`, `withheld`, `..`, `...`, `:` or
+    `*`. `x` and `c` are codes here, and `NA` can be a region.
+  - Letter case and the spaces around the word don't matter, and nor does a count of 0. Any other
+    word, such as `Unknown`, is an ordinary name.
 
 ## Output
 Each region and year has a row for each new code, and then one for each old code in its table that

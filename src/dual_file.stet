@@ -1,6 +1,17 @@
 // Reads the year of records that were coded both ways.
-import ./evidence { Evidence, TooManyRecords }
-import ./sheet { Sheet }
+import ./evidence { Evidence, TooManyRecords, is_unknown_code }
+import ./sheet { Column, Sheet }
+
+fn read_code(rows: Sheet, column: Column) -> Str {
+  from rows
+
+  code = rows.name(column)
+  if is_unknown_code(code) {
+    fail rows.bad_cell(column, "stands for a code that isn't known")
+  }
+
+  code
+}
 
 // A row is one business, unless there's a count column. A count that's missing or withheld is a
 // mistake here, since the shares would treat it as zero.
@@ -34,8 +45,8 @@ pub fn read_evidence(text: Str) -> Evidence {
     records = if count is some(column) { rows.whole_number(column) } else { 1 }
     evidence.add(
       rows.name(region),
-      rows.name(old_code),
-      rows.name(new_code),
+      read_code(rows, old_code),
+      read_code(rows, new_code),
       records,
     ) catch TooManyRecords(_) {
       fail rows.mistake("the counts add up to more than {Int.max_value()}")

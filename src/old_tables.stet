@@ -23,8 +23,10 @@ pub fn OldTables.add_file(edit self, text: Str) {
     region = rows.name(region_column)
     year = rows.whole_number(year_column)
     code = rows.name(code_column)
-    figure = parse_figure(rows.cell(count_column))
-      else fail rows.bad_cell(count_column, "a whole number, or a mark for missing or withheld")
+    figure = parse_figure(rows.cell(count_column)) else fail rows.bad_cell(
+      count_column,
+      "isn't a whole number, or a mark for missing or withheld",
+    )
 
     edit table = @by_region.get_or_insert(region, Map()).get_or_insert(year, YearTable {})
     if table.figures.has(code) {

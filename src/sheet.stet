@@ -54,9 +54,9 @@ pub fn Sheet.is_header_row(self, columns: [Column]) -> Bool {
 
 pub fn Sheet.mistake(self, message: Str) -> Mistake { Mistake { line: @reader.line, message } }
 
-// Reports that the current row's cell isn't what's `expected`.
-pub fn Sheet.bad_cell(self, column: Column, expected: Str) -> Mistake {
-  @mistake("the {column.name} \"{@cell(column)}\" isn't {expected}")
+// Names the current row's cell, and says what's wrong with it.
+pub fn Sheet.bad_cell(self, column: Column, problem: Str) -> Mistake {
+  @mistake("the {column.name} \"{@cell(column)}\" {problem}")
 }
 
 pub fn Sheet.cell(self, column: Column) -> Str {
@@ -75,5 +75,5 @@ pub fn Sheet.name(self, column: Column) -> Str {
 }
 
 pub fn Sheet.whole_number(self, column: Column) -> Int {
-  @cell(column).parse_digits(10) else fail @bad_cell(column, "a whole number")
+  @cell(column).parse_digits(10) else fail @bad_cell(column, "isn't a whole number")
 }
