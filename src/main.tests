@@ -244,3 +244,46 @@ test "lettered codes, a region NA and a code Totals are ordinary names" with sce
     }
   })
 }
+
+test "a region of totals doesn't make thin evidence look firm" with scenarios {
+  expect_refusal(
+    "North,52,47,5\nTotal,52,47,5\n",
+    "dual:3: the region \"Total\" marks a row of totals",
+  )
+}
+
+test "a total of the new codes doesn't take a share" with scenarios {
+  expect_refusal(
+    "North,52,47,30\nNorth,52,95,10\nNorth,52,TOTAL,40\n",
+    "dual:4: the new_code \"TOTAL\" marks a row of totals",
+  )
+}
+
+test "an old table can have NA and Total, which no record has" with scenarios {
+  with_tool(() => {
+    write_file("dual", "region,old_code,new_code,count\nNorth,52,47,30\nNorth,52,95,10\n")
+    write_file(
+      "old",
+      hundred_in_north + "North,1990,NA,3\nTotal,1990,52,200\nTotal,1990,Total,200\n",
+    )
+    expect run_command("series -d dual old") == CommandResult {
+      stdout: header + """
+        North,1990,47,75,estimated,,regional,
+        North,1990,95,25,estimated,,regional,
+        North,1990,,3,exact,,unassigned,NA
+        Total,1990,47,150,estimated,,national,
+        Total,1990,95,50,estimated,,national,
+        Total,1990,,200,exact,,unassigned,Total
+
+        """,
+      stderr: """
+        recast: old code NA has no dual-coded records. Unassigned: 3 in 1 table
+        recast: old code NA has no row in 1 table, where it counts as missing
+        recast: old code Total has no dual-coded records. Unassigned: 200 in 1 table
+        recast: old code Total has no row in 1 table, where it counts as missing
+        recast: region Total has no dual-coded records, so it gets the national shares
+
+        """,
+    }
+  })
+}
