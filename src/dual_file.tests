@@ -59,24 +59,26 @@ test "columns that aren't read can share a name" {
 type NameColumn = region | old_code | new_code
 type Padding = bare | spaces | other_spaces | quoted
 
-table Word  | text: Str  | is_code: Bool {
-  na        | "NA"       | false
-  missing   | "missing"  | false
-  withheld  | "withheld" | false
-  two_dots  | ".."       | false
-  dots      | "..."      | false
-  colon     | ":"        | false
-  star      | "*"        | false
-  x         | "x"        | true
-  c         | "c"        | true
-  every_one | "All"      | true
-  totals    | "Totals"   | true
-  unknown   | "Unknown"  | true
-  slashed   | "N/A"      | true
-  longer    | "NA1"      | true
-  one_dot   | "."        | true
-  four_dots | "...."     | true
-  dash      | "-"        | true
+table Word  | text: Str  | is_code: Bool | is_region: Bool {
+  na        | "NA"       | false         | true
+  missing   | "missing"  | false         | true
+  withheld  | "withheld" | false         | true
+  two_dots  | ".."       | false         | true
+  dots      | "..."      | false         | true
+  colon     | ":"        | false         | true
+  star      | "*"        | false         | true
+  total     | "Total"    | false         | false
+  x         | "x"        | true          | true
+  c         | "c"        | true          | true
+  every_one | "All"      | true          | true
+  totals    | "Totals"   | true          | true
+  subtotal  | "Subtotal" | true          | true
+  unknown   | "Unknown"  | true          | true
+  slashed   | "N/A"      | true          | true
+  longer    | "NA1"      | true          | true
+  one_dot   | "."        | true          | true
+  four_dots | "...."     | true          | true
+  dash      | "-"        | true          | true
 }
 
 // Each bit of `capitals` gives the case of one letter.
@@ -111,7 +113,8 @@ test "a word is refused just where it can't be a name, however it's written" (
       var cells: List<Text> = ["North", "52", "47", "{count}"]
       cells[Int(column)] = padded(name, padding)
       mistake = mistake_in(dual_text(above) + cells.join(",") + "\nNorth,52,95,1\n")
-      if column == :region or word.is_code {
+      is_name = if column == :region { word.is_region } else { word.is_code }
+      if is_name {
         expect mistake == "none"
       } else {
         expect mistake.starts_with("{above.size + 2}: the {column.name} \"{name}\" ")

@@ -18,13 +18,15 @@ pub fn is_unknown_code(name: Str) -> Bool {
   unknown_code_words.any(word => name.equals_no_case_ascii(word))
 }
 
+pub fn is_total(name: Str) -> Bool { name.equals_no_case_ascii("total") }
+
 pub type Evidence {
   national: Tallies = Map(),
   by_region: Map<Text, Tallies> = Map(),
   total: Count = 0,  // No tally can overflow as long as this doesn't.
   pub readonly records: ProofOnly<List<Record>> = proof_only([]),  // All that were added.
 }
-  claim every record in @records { are_real_names(record.old_code, record.new_code) }
+  claim every record in @records { are_real_names(record.region, record.old_code, record.new_code) }
   claim @total == @records.sum(record => record.count)
   // A code is only tallied if it has records.
   claim every _, tally in @national {
@@ -34,9 +36,11 @@ pub type Evidence {
   claim every region: Text { are_tallies_of(@by_region.get(region), @records, region) }
 
 // Whether a record's names can be those of a business.
-spec fn are_real_names(old_code: Text, new_code: Text) -> Bool {
-  not is_unknown_code(old_code) and not is_unknown_code(new_code)
+spec fn are_real_names(region: Text, old_code: Text, new_code: Text) -> Bool {
+  not is_total(region) and is_real_code(old_code) and is_real_code(new_code)
 }
+
+spec fn is_real_code(name: Text) -> Bool { not is_unknown_code(name) and not is_total(name) }
 
 // The businesses with an old code, in one region or else in the whole country.
 pub spec fn coded_as(records: [Record], region: Text?, old_code: Text) -> Int {
@@ -100,7 +104,7 @@ fn add_to(edit tallies: Tallies, old_code: Str, new_code: Str, records: Count) {
 }
 
 pub fn Evidence.add(edit self, region: Str, old_code: Str, new_code: Str, records: Count) {
-  proved require are_real_names(old_code, new_code)
+  proved require are_real_names(region, old_code, new_code)
 
   // The records are counted under their own region and codes, and are only refused if there are too
   // many.
@@ -163,6 +167,11 @@ pub fn Evidence.crosswalk(self, region: Str, min_records: MinRecords) -> Crosswa
   // They come from this region's records if those are enough, and otherwise from the country's.
   claim every old_code, shares in result {
     are_shares_of(shares, @records, region, old_code, min_records)
+  }
+
+  // No count flows from or to a total, or a code that isn't known.
+  claim every old_code, shares in result {
+    is_real_code(old_code) and every flow in shares.flows { is_real_code(flow.new_code) }
   }
 
   var crosswalk = Map<Text, Shares>()
