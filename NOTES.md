@@ -18,9 +18,6 @@ SPEC.md leaves these open. Each has the answer that the program gives today.
   belong in it, and even if the amount is withheld. Otherwise one such code would leave nothing exact.
 - **Does an unassigned code get a row in a table that lacks it?** No, only the report tells of that
   gap. Otherwise a code that's mistyped once would add a `missing` row to every table.
-- **Can `Total` be a code or a region in the dual-coded records?** Yes, with no warning. So such a
-  new code takes a share of the counts, and a region of totals counts each record twice, which can
-  make thin evidence look firm.
 - **Is a column of numbers a count if it isn't called `count`?** No, it's ignored, and each row is one
   business. So a cross-tabulation with a `businesses` column gives even shares, with no warning.
 - **Should rounding even out over regions?** No, each figure is rounded by itself. If 100 regions
@@ -36,7 +33,7 @@ SPEC.md leaves these open. Each has the answer that the program gives today.
 6. A count is left unassigned only if no record shows where its code went, and it's always reported.
 7. A run that fails leaves the `--out` file as it was, and `--out` never overwrites an input.
 8. In the dual-coded records, an old or new code of `NA`, `missing`, `withheld`, `..`, `...`, `:` or
-   `*` never takes a share of a count or adds to the evidence.
+   `*` never takes a share of a count or adds to the evidence. Nor does a region or code of `Total`.
 
 ## Other rules
 - A split is rounded by largest remainder. A tie goes to the new code that sorts first, so the order

@@ -35,12 +35,13 @@ Files are CSV in UTF-8, with a header row. Columns can be in any order, and othe
   `withheld`). A code that has no row in a region's year is missing too. Leave out rows of totals,
   which would be taken for a code.
 - **Dual-coded records** have `region,old_code,new_code`, with a row for each business. With a
-  column called `count`, a row stands for that many. Leave out rows of totals here too: `Total`
-  would be taken for a code or a region.
+  column called `count`, a row stands for that many.
   - A code that isn't known is a mistake: blank, `NA`, `missing`, `withheld`, `..`, `...`, `:` or
     `*`. `x` and `c` are codes here, and `NA` can be a region.
+  - A region, old code or new code of `Total` is a mistake.
   - Letter case and the spaces around the word don't matter, and nor does a count of 0. Any other
-    word, such as `Unknown`, is an ordinary name.
+    word, such as `All`, `Totals` or `Unknown`, is an ordinary name, so take such rows out yourself.
+    That goes for a `Total` in a column that isn't read, too.
 
 ## Output
 Each region and year has a row for each new code, and then one for each old code in its table that

@@ -1,11 +1,20 @@
 // Reads the year of records that were coded both ways.
-import ./evidence { Evidence, TooManyRecords, is_unknown_code }
+import ./evidence { Evidence, TooManyRecords, is_total, is_unknown_code }
 import ./sheet { Column, Sheet }
+
+// Reads a region or a code. A row of totals would count its businesses a second time.
+fn read_name(rows: Sheet, column: Column) -> Str {
+  from rows
+
+  name = rows.name(column)
+  if is_total(name) { fail rows.bad_cell(column, "marks a row of totals") }
+  name
+}
 
 fn read_code(rows: Sheet, column: Column) -> Str {
   from rows
 
-  code = rows.name(column)
+  code = read_name(rows, column)
   if is_unknown_code(code) {
     fail rows.bad_cell(column, "stands for a code that isn't known")
   }
@@ -44,7 +53,7 @@ pub fn read_evidence(text: Str) -> Evidence {
 
     records = if count is some(column) { rows.whole_number(column) } else { 1 }
     evidence.add(
-      rows.name(region),
+      read_name(rows, region),
       read_code(rows, old_code),
       read_code(rows, new_code),
       records,

@@ -26,7 +26,9 @@ pub type Evidence {
   total: Count = 0,  // No tally can overflow as long as this doesn't.
   pub readonly records: ProofOnly<List<Record>> = proof_only([]),  // All that were added.
 }
-  claim every record in @records { are_real_names(record.region, record.old_code, record.new_code) }
+  claim every record in @records {
+    are_real_names(record.region, record.old_code, record.new_code)
+  }
   claim @total == @records.sum(record => record.count)
   // A code is only tallied if it has records.
   claim every _, tally in @national {
