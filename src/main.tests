@@ -287,3 +287,34 @@ test "an old table can have NA and Total, which no record has" with scenarios {
     }
   })
 }
+
+fn unread_line(names: Str) -> Text {
+  "recast: the dual-coded records have no count column, so each row is one business. "
+    + "Not read: {names}\n"
+}
+
+test "counts under another heading aren't passed over in silence" with scenarios {
+  with_tool(() => {
+    write_file("dual", "region,old_code,new_code,businesses\nNorth,52,47,900\nNorth,52,95,3\n")
+    write_file("old", hundred_in_north)
+    expect run_command("series -d dual old") == CommandResult {
+      stdout: header + "North,1990,47,50,estimated,,thin,\nNorth,1990,95,50,estimated,,thin,\n",
+      stderr: unread_line("businesses"),
+    }
+  })
+}
+
+test "the list of shares names a column that isn't read too, but never the year" with scenarios {
+  with_tool(() => {
+    write_file("dual", "year,region,old_code,new_code, Units \n2008,North,52,47,900\n")
+    expect run_command("shares -d dual") == CommandResult {
+      stdout: """
+        region,old_code,new_code,records,all_records,share,basis
+        ,52,47,1,1,1.0000,thin
+        North,52,47,1,1,1.0000,thin
+
+        """,
+      stderr: unread_line("Units"),
+    }
+  })
+}
