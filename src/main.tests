@@ -1,4 +1,5 @@
 // These tests run the real main on a simulated machine.
+import random
 import server/scenarios {
   CommandResult, check_all_or_nothing, check_concurrent, read_file, run_command, write_file,
 }
@@ -315,6 +316,54 @@ test "the list of shares names a column that isn't read too, but never the year"
 
         """,
       stderr: unread_line("Units"),
+    }
+  })
+}
+
+// A column of the dual-coded records, and how the report lists it if it isn't read.
+data DualColumn { heading: Text, listed_as: Text? = none }
+
+table OtherColumn | heading: Str          | listed_as: Str {
+  businesses      | "businesses"          | "businesses"
+  padded          | " No. of Units\u{a0}" | "No. of Units"
+  quoted          | "\"size, in staff\""  | "size, in staff"
+  near_count      | "counts"              | "counts"
+  near_year       | "years"               | "years"
+  blank           | ""                    | "(no name)"
+  space           | " "                   | "(no name)"
+}
+
+fn write_dual(columns: [DualColumn]) {
+  headings = columns.map(column => column.heading)
+  write_file("dual", headings.join(",") + "\n" + columns.map(_ => "52").join(",") + "\n")
+}
+
+test "without a count column, the report begins with just the columns that aren't read" (
+  others: List<OtherColumn>,
+  has_count: Bool,
+  has_year: Bool,
+  seed: u64,
+) with scenarios {
+  var headings: List<Text> = ["region", " Old_Code", "new_code"]
+  if has_count { headings.push("COUNT ") }
+  if has_year { headings.push("Year") }
+  read_columns = headings.map(heading => DualColumn { heading })
+
+  var rng = random.new(seed)
+  var columns = read_columns
+    + others.map(other => DualColumn { heading: other.heading, listed_as: other.listed_as })
+  rng.shuffle(edit columns)
+  listed = columns.filter_map(column => column.listed_as)
+  first_line = if has_count or listed.is_empty() { "" } else { unread_line(listed.join(", ")) }
+
+  with_tool(() => {
+    for command in ["series -d dual old", "shares -d dual"] {
+      write_dual(read_columns)
+      plain = run_command(command)
+      expect plain.exit_code == 0 and not plain.stderr.contains("Not read")
+
+      write_dual(columns)
+      expect run_command(command) == CommandResult { ..plain, stderr: first_line + plain.stderr }
     }
   })
 }
