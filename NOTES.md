@@ -18,8 +18,6 @@ SPEC.md leaves these open. Each has the answer that the program gives today.
   belong in it, and even if the amount is withheld. Otherwise one such code would leave nothing exact.
 - **Does an unassigned code get a row in a table that lacks it?** No, only the report tells of that
   gap. Otherwise a code that's mistyped once would add a `missing` row to every table.
-- **Is a column of numbers a count if it isn't called `count`?** No, it's ignored, and each row is one
-  business. So a cross-tabulation with a `businesses` column gives even shares, with no warning.
 - **Should rounding even out over regions?** No, each figure is rounded by itself. If 100 regions
   each have one business of a code that splits 55 to 45, the series shows 100 and 0.
 
@@ -34,6 +32,8 @@ SPEC.md leaves these open. Each has the answer that the program gives today.
 7. A run that fails leaves the `--out` file as it was, and `--out` never overwrites an input.
 8. In the dual-coded records, an old or new code of `NA`, `missing`, `withheld`, `..`, `...`, `:` or
    `*` never takes a share of a count or adds to the evidence. Nor does a region or code of `Total`.
+9. If dual-coded rows are counted as one business each while a column goes unread, the report names
+   that column.
 
 ## Other rules
 - A split is rounded by largest remainder. A tie goes to the new code that sorts first, so the order
@@ -57,6 +57,8 @@ SPEC.md leaves these open. Each has the answer that the program gives today.
 - The report also names each region that has no dual-coded records, and counts the figures that have
   no row, since either can come from a name that's spelled in two ways. Those of an unassigned code
   are counted on a line of their own.
+- The report lists unread columns in the header's order, as they're written but without the spaces
+  around them, and with control characters escaped. One with no name is `(no name)`.
 - The report follows the output. If standard error can't be written, the report is lost and the run
   still succeeds, since the output has a row for each unassigned figure.
 - Standard output isn't compared with the inputs, so `>> old.csv` adds the series to that table.

@@ -42,6 +42,12 @@ Files are CSV in UTF-8, with a header row. Columns can be in any order, and othe
   - Letter case and the spaces around the word don't matter, and nor does a count of 0. Any other
     word, such as `All`, `Totals` or `Unknown`, is an ordinary name, so take such rows out yourself.
     That goes for a `Total` in a column that isn't read, too.
+  - Counts under any other heading aren't used, since the file can't show whether a column holds
+    counts or identifiers. If there's no `count` column, and any column isn't read, both commands
+    go on, and begin their report with a line that lists those columns. `year` is read, so it's
+    never listed. If one of them holds the counts, rename it `count` and run again.
+
+        recast: the dual-coded records have no count column, so each row is one business. Not read: businesses, label
 
 ## Output
 Each region and year has a row for each new code, and then one for each old code in its table that

@@ -1,5 +1,6 @@
 // Reads the year of records that were coded both ways.
 import ./evidence { Evidence, TooManyRecords, is_total, is_unknown_code }
+import ./report { Report }
 import ./sheet { Column, Sheet }
 
 // Reads a region or a code. A row of totals would count its businesses a second time.
@@ -24,13 +25,18 @@ fn read_code(rows: Sheet, column: Column) -> Str {
 
 // A row is one business, unless there's a count column. A count that's missing or withheld is a
 // mistake here, since the shares would treat it as zero.
-pub fn read_evidence(text: Str) -> Evidence {
+pub fn read_evidence(text: Str, edit report: Report) -> Evidence {
   var rows = Sheet.open(text)
   region = rows.column("region")
   old_code = rows.column("old_code")
   new_code = rows.column("new_code")
   count = rows.optional_column("count")
   year = rows.optional_column("year")
+
+  // Any other column may hold the counts, but the file can't show whether it does.
+  if count is none {
+    report.note_unread_columns(rows.other_headings([region, old_code, new_code, year]))
+  }
 
   var evidence = Evidence.new(), first_year: Int? = none
   while rows.next() {

@@ -50,9 +50,9 @@ fn mistake_in(file: cli.File, mistake: Mistake) -> Failure {
   :bad_input("{file.text()}:{mistake.line}: {mistake.message}")
 }
 
-fn load_evidence(file: cli.File) -> Evidence {
+fn load_evidence(file: cli.File, edit report: Report) -> Evidence {
   text = read_input(file)
-  read_evidence(text) catch mistake { fail mistake_in(file, mistake) }
+  read_evidence(text, edit report) catch mistake { fail mistake_in(file, mistake) }
 }
 
 fn load_tables(files: [cli.File]) -> OldTables {
@@ -82,15 +82,19 @@ fn refuse_to_overwrite(inputs: [cli.File], out: cli.File?) {
   }
 }
 
+fn print_report(report: Report) {
+  for line in report.lines() { Log.line("recast: {system.unquoted_line(line)}") }
+}
+
 fn run_series(table_files: [cli.File], options: Options) {
   claim before io.save_or_print(out, _) {
     is_spared(options.dual, out) and every file in table_files { is_spared(file, out) }
   }
 
   refuse_to_overwrite(table_files + [options.dual], options.out)
-  evidence = load_evidence(options.dual)
-  tables = load_tables(table_files)
   var report = Report.new()
+  evidence = load_evidence(options.dual, edit report)
+  tables = load_tables(table_files)
   io.save_or_print(
     options.out?.path(),
     add => write_series(tables, evidence, options.min_records, edit report, add),
@@ -98,20 +102,23 @@ fn run_series(table_files: [cli.File], options: Options) {
     fail Failure.cannot_write("{e}")
   }
 
-  for line in report.lines() { Log.line("recast: {system.unquoted_line(line)}") }
+  print_report(report)
 }
 
 fn run_shares(options: Options) {
   claim before io.save_or_print(out, _) { is_spared(options.dual, out) }
 
   refuse_to_overwrite([options.dual], options.out)
-  evidence = load_evidence(options.dual)
+  var report = Report.new()
+  evidence = load_evidence(options.dual, edit report)
   io.save_or_print(
     options.out?.path(),
     add => write_shares(evidence, options.min_records, add),
   ) catch e {
     fail Failure.cannot_write("{e}")
   }
+
+  print_report(report)
 }
 
 fn report_error(exit_code: u8, message: Str) -> u8 {

@@ -1,5 +1,6 @@
-// What the person who ran the command should know: what couldn't be assigned, and the signs of a
-// region or a code that's spelled differently in the two kinds of file.
+// What the person who ran the command should know: what couldn't be assigned, the columns that may
+// hold counts but weren't read, and the signs of a region or a code that's spelled differently in
+// the two kinds of file.
 import ./evidence { Crosswalk }
 import ./figures { Figure }
 import ./recast { OldTable }
@@ -12,6 +13,7 @@ type Unassigned {
 }
 
 pub type Report {
+  unread_columns: List<Text> = [],
   tables: Int = 0,
   unassigned: Map<Text, Unassigned> = Map(),
   regions_without_records: List<Text> = [],
@@ -45,6 +47,11 @@ pub fn Report.new() -> Report {
   }
 
   Report {}
+}
+
+// Call this if the dual-coded records have no count column.
+pub fn Report.note_unread_columns(edit self, take headings: List<Text>) {
+  @unread_columns = headings
 }
 
 // Call this once for each table, even if it has nothing unassigned.
@@ -116,10 +123,18 @@ fn unassigned_line(old_code: Str, total: Unassigned) -> Text {
   "old code {old_code} has no dual-coded records. Unassigned: {total.amounts()}"
 }
 
+fn unread_line(headings: [Text]) -> Text {
+  names = headings.map(heading => if heading.is_empty() { "(no name)" } else { heading })
+  "the dual-coded records have no count column, so each row is one business. "
+    + "Not read: {names.join(", ")}"
+}
+
 pub fn Report.lines(self) -> List<Text> {
   claim every old_code, total in @unassigned { result.has(unassigned_line(old_code, total)) }
 
   var lines = List<Text>()
+  if not @unread_columns.is_empty() { lines.push(unread_line(@unread_columns)) }
+
   codes = @unassigned.keys().sorted()
   for at, old_code in codes {
     invariant every code in codes[..at] { lines.has(unassigned_line(code, @unassigned[code])) }

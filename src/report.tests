@@ -9,7 +9,8 @@ import ./series { write_series }
 fn report_lines(records: [Record], rows: [Row], threshold: Threshold) -> List<Text> {
   var tables = OldTables.new(), report = Report.new()
   tables.add_file(table_text(rows))
-  write_series(tables, read_evidence(dual_text(records)), threshold, edit report, _ => {})
+  evidence = read_evidence(dual_text(records), edit report)
+  write_series(tables, evidence, threshold, edit report, _ => {})
   report.lines()
 }
 

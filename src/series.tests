@@ -9,7 +9,8 @@ import ./samples {
 fn run(dual: Str, old_rows: Str, min_records: MinRecords) -> Text {
   var tables = OldTables.new(), report = Report.new(), output = List<u8>()
   tables.add_file(old_rows)
-  write_series(tables, read_evidence(dual), min_records, edit report, bytes => output.extend(bytes))
+  evidence = read_evidence(dual, edit report)
+  write_series(tables, evidence, min_records, edit report, bytes => output.extend(bytes))
   output.into_text() else panic("the output is text")
 }
 

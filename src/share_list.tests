@@ -1,11 +1,13 @@
 // Compares the list of shares for generated records with a plain model.
 import csv
 import ./dual_file { read_evidence }
+import ./report { Report }
 import ./samples { NewCode, OldCode, Record, Region, Threshold, dual_text, flows }
 
 fn listed_rows(records: [Record], threshold: Threshold) -> List<List<Text>> {
-  var output = List<u8>()
-  write_shares(read_evidence(dual_text(records)), threshold, bytes => output.extend(bytes))
+  var report = Report.new(), output = List<u8>()
+  evidence = read_evidence(dual_text(records), edit report)
+  write_shares(evidence, threshold, bytes => output.extend(bytes))
   csv.rows(output.utf8() else panic("the output is text"), ',')
 }
 

@@ -34,6 +34,17 @@ pub fn Sheet.column(self, name: Str) -> Column {
   @optional_column(name) else fail @mistake("there's no column called \"{name}\"")
 }
 
+// The headings of all but these columns, in the file's order.
+pub fn Sheet.other_headings(self, columns: [Column?]) -> List<Text> {
+  var others = List<Text>()
+  for position, heading in @headings {
+    if columns.any(column => column?.position == position) { continue }
+    others.push(unicode.trim(heading))
+  }
+
+  others
+}
+
 // Moves to the next row, and returns false if there's none.
 pub fn Sheet.next(edit self) -> Bool {
   has_row = @reader.next() catch e { fail syntax_mistake(e) }

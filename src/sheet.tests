@@ -2,6 +2,7 @@
 import random
 import ./dual_file { read_evidence }
 import ./old_tables { OldTables }
+import ./report { Report }
 
 type Kind = dual | old_table
 type Spelling = plain | capitals | padded | quoted
@@ -36,10 +37,10 @@ fn shuffled(take columns: List<Text>, seed: u64) -> List<Text> {
 }
 
 fn mistake_in(kind: Kind, text: Str) -> Mistake? {
-  var tables = OldTables.new()
+  var tables = OldTables.new(), report = Report.new()
   {
     match kind {
-      :dual => { _ = read_evidence(text) }
+      :dual => { _ = read_evidence(text, edit report) }
       :old_table => tables.add_file(text)
     }
   } catch mistake {
