@@ -1,25 +1,7 @@
 # Notes
 
 ## Open questions
-SPEC.md leaves these open. Each has the answer that the program gives today.
-
-- **When is evidence thin?** Below 10 dual-coded records of one old code. `--min-records` changes it.
-- **Is a row that isn't in a table a zero?** No, it's missing. An office whose tables leave out their
-  zeros has to write them in.
-- **What is the old total where a figure is missing or withheld?** Nobody knows, so the sum is kept
-  for the published counts. A new figure that lacks a part has a blank count, and the part that is
-  known goes in a column of its own.
-- **Is a code split if it only splits in other regions?** Yes. The year that was coded both ways
-  doesn't show that it never split here. So all its new codes are estimates in every region, and
-  all of them lose their count when it's missing or withheld.
-- **Is a code exact if its few records all went one way?** No. If even the national evidence is thin,
-  it's still used, but the figure is an estimate.
-- **Is a figure exact while its table has an unassigned amount?** Yes, though some of that amount may
-  belong in it, and even if the amount is withheld. Otherwise one such code would leave nothing exact.
-- **Does an unassigned code get a row in a table that lacks it?** No, only the report tells of that
-  gap. Otherwise a code that's mistyped once would add a `missing` row to every table.
-- **Should rounding even out over regions?** No, each figure is rounded by itself. If 100 regions
-  each have one business of a code that splits 55 to 45, the series shows 100 and 0.
+None.
 
 ## Rules that must always hold
 1. No business is lost or invented: for every region and year, the new counts plus the unassigned
@@ -36,6 +18,23 @@ SPEC.md leaves these open. Each has the answer that the program gives today.
    that column.
 
 ## Other rules
+- Evidence is thin below 10 dual-coded records of one old code. `--min-records` changes that.
+- A row that isn't in a table is missing, and not zero. An office whose tables leave out their zeros
+  has to write them in.
+- Where a figure is missing or withheld, nobody knows the old total, so the sum is kept for the
+  published counts. A new figure that lacks a part has a blank count, and the part that is known
+  goes in a column of its own.
+- A code that splits in any region is split in all of them, since one year doesn't show that it
+  never split there. So all its new codes are estimates in every region, and all of them lose their
+  count when it's missing or withheld.
+- If even the national evidence is thin, it's still used, but the figure is an estimate, even if the
+  few records all went one way.
+- A figure can be exact while its table has an unassigned amount, though some of that amount may
+  belong in it, and even if the amount is withheld. Otherwise one such code would leave nothing exact.
+- An unassigned code gets no row in a table that lacks it, and only the report tells of that gap.
+  Otherwise a code that's mistyped once would add a `missing` row to every table.
+- Each figure is rounded by itself, so rounding doesn't even out over regions. If 100 regions each
+  have one business of a code that splits 55 to 45, the series shows 100 and 0.
 - A split is rounded by largest remainder. A tie goes to the new code that sorts first, so the order
   of the input never matters.
 - Every part of a split is an estimate, even a part that's 0, or a part of an old count of 0.
@@ -60,7 +59,7 @@ SPEC.md leaves these open. Each has the answer that the program gives today.
 - The report lists unread columns in the header's order, as they're written but without the spaces
   around them, and with control characters escaped. One with no name is `(no name)`.
 - The report follows the output. If standard error can't be written, the report is lost and the run
-  still succeeds, since the output has a row for each unassigned figure.
+  still succeeds. The output has a row for each unassigned figure, but no sign of an unread column.
 - Standard output isn't compared with the inputs, so `>> old.csv` adds the series to that table.
 - A run that's interrupted as it saves leaves a hidden file beside `--out`, until the next save.
 - A file needn't end in a line break, so one that's cut short in its last count reads as a smaller one.
