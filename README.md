@@ -75,6 +75,8 @@ The proofs start from the records and figures that were read, and end at the CSV
 **The shares,** proved for any records (src/evidence.stet, src/shares.stet):
 - Each record is counted under its own region and codes. An old code has shares just if it has
   records, and flows to just the new codes that they reach anywhere in the country.
+- No record is counted if it has a name that's recognized as a total, or a code that's recognized as
+  not known, and no count flows from or to such a code. Recognizing those words is only tested.
 - A split uses the region's own records if they're enough, and otherwise the country's. Its `basis`
   is as the table above says.
 - A new code's part of a count is a whole number, less than one away from its exact share.
@@ -107,10 +109,13 @@ The proofs start from the records and figures that were read, and end at the CSV
 
 **Only tested:**
 - Reading the files into records and tables, and passing on the options.
+- Which words are refused in the dual-coded records, in any case and with any spaces, and that they
+  stop the run with a message.
 - That the header names the right columns, and that each table's text reaches the output once and
   in order.
 - Which parts of a split are rounded up.
-- Printing the report, and its lines about regions with no records and figures with no row.
+- Printing the report, and its lines about unread columns, regions with no records and figures with
+  no row.
 - The rows that `shares` lists.
 - That a run which fails leaves the output file as it was.
 
