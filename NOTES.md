@@ -6,16 +6,27 @@ None.
 ## Rules that must always hold
 1. No business is lost or invented: for every region and year, the new counts plus the unassigned
    remainder equal the old total exactly.
-2. Any figure that relies on a split is marked as estimated.
+2. Any figure that relies on a split is marked as estimated. With links, a code that has several is a
+   split among all of them, even if its kept records all went one way.
 3. A missing or withheld figure is never treated as zero.
 4. A region's own shares are used when it has enough records, and the national ones when it hasn't.
+   With links, only the records that are kept count.
 5. Each part of a split is a whole number, less than one business away from its exact share.
-6. A count is left unassigned only if no record shows where its code went, and it's always reported.
-7. A run that fails leaves the `--out` file as it was, and `--out` never overwrites an input.
-8. In the dual-coded records, an old or new code of `NA`, `missing`, `withheld`, `..`, `...`, `:` or
-   `*` never takes a share of a count or adds to the evidence. Nor does a region or code of `Total`.
+6. Without links, a count is left unassigned only if no record shows where its code went. With links,
+   that's only if its code has none, or has several and no kept records. It's always reported.
+7. A run that fails leaves the `--out` file as it was, and `--out` never overwrites an input, which
+   includes the links.
+8. In the dual-coded records and the links, an old or new code of `NA`, `missing`, `withheld`, `..`,
+   `...`, `:` or `*` never takes a share of a count or adds to the evidence. Nor does a region or
+   code of `Total`.
 9. If dual-coded rows are counted as one business each while a column goes unread, the report names
    that column.
+10. With links, no business reaches a new code except along a link. A record whose pair of codes isn't
+    a link is set aside, and never changes the series.
+11. An old code with one link gives it the whole count, which is exact, whatever its records.
+12. An old code with several links and no kept records is never split by a guess. Unless its figure is
+    0, each new code that it's linked to has a blank count.
+13. With links, each table has a row for each new code in the links, and for no other new code.
 
 ## Other rules
 - Evidence is thin below 10 dual-coded records of one old code. `--min-records` changes that.
@@ -28,16 +39,18 @@ None.
   never split there. So all its new codes are estimates in every region, and all of them lose their
   count when it's missing or withheld.
 - If even the national evidence is thin, it's still used, but the figure is an estimate, even if the
-  few records all went one way.
+  few records all went one way. A code with one link needs no evidence.
 - A figure can be exact while its table has an unassigned amount, though some of that amount may
   belong in it, and even if the amount is withheld. Otherwise one such code would leave nothing exact.
-- An unassigned code gets no row in a table that lacks it, and only the report tells of that gap.
-  Otherwise a code that's mistyped once would add a `missing` row to every table.
+  The exception is an unassigned code with several links, since they say where it may belong.
+- An unassigned code gets no row in a table that lacks it. Otherwise a code that's mistyped once
+  would add a `missing` row to every table. Unless it has links, only the report tells of that gap.
 - Each figure is rounded by itself, so rounding doesn't even out over regions. If 100 regions each
   have one business of a code that splits 55 to 45, the series shows 100 and 0.
 - A split is rounded by largest remainder. A tie goes to the new code that sorts first, so the order
   of the input never matters.
-- Every part of a split is an estimate, even a part that's 0, or a part of an old count of 0.
+- Every part of a split is an estimate, even a part that's 0, or a part of an old count of 0. A
+  code with several links and no kept records isn't split, so its 0 gives each link an exact 0.
 - A new figure that has both a missing and a withheld part is marked as withheld.
 - Regions and codes are compared as text, without the spaces around them: 01.1, 1.1 and 1.10 are
   three codes. Column names and the marks for missing and withheld can be in either case.
@@ -51,11 +64,17 @@ None.
   - a count of `-`, which means zero in some tables and "not available" in others
   - a count in the dual-coded records that's missing or withheld
   - dual-coded records whose `year` column, if they have one, holds more than one year
-  - a table's counts, or all the records, adding up to more than 2^63 - 1
-- A dual-coded row with a count of 0 is no evidence of a flow.
+  - a table's counts, or all the records, kept or set aside, adding up to more than 2^63 - 1
+- The links are read first, then the dual-coded records, and then the old tables.
+- A file of links that has only its header leaves every old code unassigned.
+- A dual-coded row with a count of 0 is no evidence of a flow. If it follows no link, it isn't
+  reported or listed as set aside.
 - The report also names each region that has no dual-coded records, and counts the figures that have
   no row, since either can come from a name that's spelled in two ways. Those of an unassigned code
-  are counted on a line of their own.
+  are counted on a line of their own, and not again with the rest. If it has several links, it gets
+  that line even if no table has it.
+- A region whose records are all set aside still counts as having records, in the report and in the
+  list of shares.
 - The report lists unread columns in the header's order, as they're written but without the spaces
   around them, and with control characters escaped. One with no name is `(no name)`.
 - The report follows the output. If standard error can't be written, the report is lost and the run
