@@ -12,7 +12,7 @@ fn read_name(rows: Sheet, column: Column) -> Str {
   name
 }
 
-fn read_code(rows: Sheet, column: Column) -> Str {
+pub fn read_code(rows: Sheet, column: Column) -> Str {
   from rows
 
   code = read_name(rows, column)
@@ -40,10 +40,7 @@ pub fn read_evidence(text: Str, edit report: Report) -> Evidence {
 
   var evidence = Evidence.new(), first_year: Int? = none
   while rows.next() {
-    // It can't just be skipped, since the rows below it may have their columns in another order.
-    if rows.is_header_row([region, old_code, new_code]) {
-      fail rows.mistake("this row is a second header")
-    }
+    rows.refuse_second_header([region, old_code, new_code])
 
     // A second year would count the same businesses twice, and make thin evidence look firm.
     if year is some(column) {

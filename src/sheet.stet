@@ -57,10 +57,15 @@ pub fn Sheet.next(edit self) -> Bool {
 
 // Whether the current row has the names of all these columns, in any order. Where files have been
 // joined, a header may still have its byte-order mark.
-pub fn Sheet.is_header_row(self, columns: [Column]) -> Bool {
+fn Sheet.is_header_row(self, columns: [Column]) -> Bool {
   columns.all(
     column => @reader.row.any(cell => is_heading(cell.trim_prefix("\u{feff}"), column.name))
   )
+}
+
+// It can't just be skipped, since the rows below it may have their columns in another order.
+pub fn Sheet.refuse_second_header(self, columns: [Column]) {
+  if @is_header_row(columns) { fail @mistake("this row is a second header") }
 }
 
 pub fn Sheet.mistake(self, message: Str) -> Mistake { Mistake { line: @reader.line, message } }
