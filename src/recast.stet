@@ -9,10 +9,10 @@ pub type OldTable = Map<Text, Figure>
 // What a new code has received from its old codes.
 pub type Cell {
   pub readonly known: Count? = none,  // The sum of the parts from published counts, if it has any.
-  pub readonly basis: Basis = :direct,  // The weakest basis of those parts.
+  pub readonly basis: Basis = :linked,  // The weakest basis of those parts.
   pub readonly gap: Gap? = none,  // Set if one of its old codes has no published count.
 }
-  claim @known is not none or @basis is :direct
+  claim @known is not none or @basis is :linked
 
 pub data NewTable {
   cells: Map<Text, Cell>,         // By new code.
@@ -279,7 +279,7 @@ pub proof fn exact_is_whole(table: OldTable, crosswalk: Crosswalk, new_code: Tex
   if recast(table, crosswalk) returns new_table and is_exact(new_table.cells, new_code) {
     cells = new_table.cells
     prove has_mark(cells, new_code, :reached) and not has_mark(cells, new_code, :gap)
-    prove has_mark(cells, new_code, :part(:direct))
+    prove has_mark(cells, new_code, :part(:linked))
     prove every old_code, figure in table {
       part_of(figure, crosswalk.get(old_code), new_code)
         == whole_of(figure, crosswalk.get(old_code), new_code)

@@ -31,7 +31,8 @@ test "an unknown figure leaves no count wherever it could have gone" {
 }
 
 test "an old code that isn't in the table is missing" {
-  expect recast_sample([("A", :published(10))]).cells["1"] == Cell { known: 10, gap: :missing }
+  expect recast_sample([("A", :published(10))]).cells["1"]
+    == Cell { known: 10, basis: :direct, gap: :missing }
 }
 
 test "withheld outranks missing, in either order" {

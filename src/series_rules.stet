@@ -110,7 +110,7 @@ pub proof fn unknowns_are_blank(region: Str, year: Int, table: OldTable, crosswa
       cell.gap is not none or cell.known is not none
     } by {
       prove has_mark(new_table.cells, code, :reached)
-      prove has_mark(new_table.cells, code, :gap) or has_mark(new_table.cells, code, :part(:direct))
+      prove has_mark(new_table.cells, code, :gap) or has_mark(new_table.cells, code, :part(:linked))
     }
   }
 }

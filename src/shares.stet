@@ -7,6 +7,7 @@ pub type MinRecords = Int where it >= 1
 
 // What an old code's shares rest on, from the firmest to the weakest.
 pub table Basis | is_estimate: Bool {
+  linked        | false  // The official links alone say where the count goes.
   direct        | false  // There are enough records, and all over the country they go one way.
   regional      | true   // The code splits, and the region has enough records of its own.
   national      | true   // The code splits, and the region has too few.
@@ -18,31 +19,58 @@ pub type Tally = Map<Text, Count>
 
 pub data Flow { new_code: Text, records: Count }
 
-// How one old code divides in one region. There's a flow to each new code that the old one reaches
-// anywhere in the country, even if none of this region's records went there.
+// How one old code divides in one region. There's a flow to each new code that the old one is
+// linked to, or else reaches anywhere in the country, even if none of this region's records went
+// there.
 pub type Shares { pub readonly basis: Basis, pub readonly flows: List<Flow> }
-  claim @flows.sum(flow => flow.records) > 0
+  claim @flows.size > 0
+  claim @flows.sum(flow => flow.records) > 0 or @basis is :linked
   claim @flows.all_distinct(flow => flow.new_code)
-  claim if @flows.size > 1 { @basis.is_estimate }
+  claim if @flows.size > 1 and @flows.sum(flow => flow.records) > 0 { @basis.is_estimate }
+
+// Whether the old code has several links and no records to choose by, so only a 0 can be split.
+pub fn Shares.is_undecided(self) -> Bool {
+  claim result == (@flows.size > 1 and @flows.sum(flow => flow.records) == 0)
+
+  @basis is :linked and @flows.size > 1
+}
 
 pub spec fn Shares.reaches(self, new_code: Text) -> Bool {
   any flow in @flows { flow.new_code == new_code }
 }
 
-fn choose_basis(national: Tally, regional: Tally, min_records: MinRecords) -> Basis {
+fn choose_basis(
+  national: Tally,
+  regional: Tally,
+  min_records: MinRecords,
+  links: Set<Text>?,
+) -> Basis {
+  if links is some(new_codes) and (new_codes.size == 1 or national.is_empty()) { return :linked }
   if national.values().sum() < min_records { return :thin }
-  if national.size == 1 { return :direct }
+  if links is none and national.size == 1 { return :direct }
   if regional.values().sum() >= min_records { :regional } else { :national }
 }
 
-// `regional` is the part of `national` that comes from one region.
-pub fn Shares.derive(national: Tally, regional: Tally, min_records: MinRecords) -> Shares {
-  claim result.flows.size == national.size
-  claim every new_code, _ in national { result.flows.any(flow => flow.new_code == new_code) }
-  claim every flow in result.flows { national.has(flow.new_code) }
-  claim (result.basis is :thin) == (national.values().sum() < min_records)
-  claim (result.basis is :direct) == (national.size == 1 and national.values().sum() >= min_records)
-  claim if national.size > 1 and national.values().sum() >= min_records {
+// `regional` is the part of `national` that comes from one region. If there's a table of links,
+// `links` has this old code's, and the tallies have just the records that follow them.
+pub fn Shares.derive(
+  national: Tally,
+  regional: Tally,
+  min_records: MinRecords,
+  links: Set<Text>? = none,
+) -> Shares {
+  spec ways = links?.size else national.size
+  spec is_linked = links is not none and (ways == 1 or national.is_empty())
+  claim result.flows.size == ways
+  claim every new_code: Text {
+    result.reaches(new_code) == (links?.has(new_code) else national.has(new_code))
+  }
+
+  claim (result.basis is :linked) == is_linked
+  claim (result.basis is :thin) == (not is_linked and national.values().sum() < min_records)
+  claim (result.basis is :direct)
+    == (links is none and ways == 1 and national.values().sum() >= min_records)
+  claim if ways > 1 and national.values().sum() >= min_records {
     result.basis == if regional.values().sum() >= min_records { :regional } else { :national }
   }
 
@@ -50,18 +78,18 @@ pub fn Shares.derive(national: Tally, regional: Tally, min_records: MinRecords) 
     if result.basis is :regional {
       flow.records == (regional.get(flow.new_code) else 0)
     } else {
-      national.get(flow.new_code) == flow.records
+      flow.records == (national.get(flow.new_code) else 0)
     }
   }
 
-  basis = choose_basis(national, regional, min_records)
+  basis = choose_basis(national, regional, min_records, links)
   tally = if basis is :regional { regional } else { national }
 
   // A tie in rounding goes to the earlier flow, so the order mustn't depend on the input's.
-  flows =
-    national.keys().sorted().map(code => Flow { new_code: code, records: tally.get(code) else 0 })
-  if flows.sum(flow => flow.records) == 0 {
-    panic("a tally has records, all of them in the national one")
+  new_codes = (links?.keys() else national.keys()).sorted()
+  flows = new_codes.map(code => Flow { new_code: code, records: tally.get(code) else 0 })
+  if basis is not :linked and flows.sum(flow => flow.records) == 0 {
+    panic("a tally has records, all of them in the national one and along the links")
   }
 
   Shares { basis, flows }
@@ -69,14 +97,20 @@ pub fn Shares.derive(national: Tally, regional: Tally, min_records: MinRecords) 
 
 // Returns a whole part of `count` for each flow, by the largest remainder method.
 pub fn Shares.split(self, count: Count) -> List<Int> {
+  require count == 0 or not @is_undecided()
   claim result.size == @flows.size and result.sum() == count
   claim every part in result { part >= 0 }
 
   // Each part is less than one away from count * records / all_records.
   spec all_records = @flows.sum(flow => flow.records)
-  claim every at, flow in @flows {
-    (result[at] - 1) * all_records < count * flow.records < (result[at] + 1) * all_records
+  claim if all_records > 0 {
+    every at, flow in @flows {
+      (result[at] - 1) * all_records < count * flow.records < (result[at] + 1) * all_records
+    }
   }
+
+  // There may be no records, but then there's only one link, or the count is 0.
+  if @basis is :linked { return List.filled(@flows.size, count) }
 
   decimal.split_by_weights(count, @flows.map(flow => flow.records))
     else panic("shares rest on at least one record")
@@ -84,19 +118,22 @@ pub fn Shares.split(self, count: Count) -> List<Int> {
 
 // The part of `count` that goes to one new code.
 pub spec fn Shares.part(self, count: Count, new_code: Text) -> Int {
+  if @is_undecided() { return 0 }
   at = @flows.find_where(flow => flow.new_code == new_code) else return 0
   @split(count)[at]
 }
 
 // A new code's part is less than one away from its own flow's exact share, and it's 0 with no flow.
+// The only flow gets the whole count, even with no records.
 pub proof fn Shares.part_is_fair(self, count: Count, new_code: Text) {
   spec all_records = @flows.sum(flow => flow.records)
   spec part = @part(count, new_code)
   claim every flow in @flows {
-    if flow.new_code == new_code {
+    if flow.new_code == new_code and all_records > 0 {
       (part - 1) * all_records < count * flow.records < (part + 1) * all_records
     }
   }
 
   claim if not @reaches(new_code) { part == 0 }
+  claim if @reaches(new_code) and @flows.size == 1 { part == count }
 }

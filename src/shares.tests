@@ -40,3 +40,31 @@ test "the largest numbers are split exactly" {
   most = Int.max_value()
   expect national_shares([("a", most - 5), ("b", 5)]).split(most) == [most - 5, 5]
 }
+
+fn along(links: [Text], national: [(Text, Count)], regional: [(Text, Count)] = []) -> Shares {
+  Shares.derive(tally_of(national), tally_of(regional), 10, Set.of(links))
+}
+
+test "one link gets the whole count, however few records it has" (count: Count) {
+  for shares in [along(["a"], []), along(["a"], [("a", 1)]), along(["a"], [("a", 10)])] {
+    expect shares.basis == :linked and not shares.is_undecided()
+    expect shares.split(count) == [count]
+  }
+}
+
+test "several links are a split, even if the records all went one way" {
+  expect along(["b", "a"], [("b", 9)]).basis == :thin
+  expect along(["b", "a"], [("b", 10)], [("b", 9)]).basis == :national
+  expect along(["b", "a"], [("b", 10)], [("b", 10)]).basis == :regional
+  expect along(["b", "a"], [("b", 10)]).split(7) == [0, 7]
+}
+
+test "a link with no records never wins a tie" {
+  expect along(["a", "b", "c"], [("b", 1), ("c", 1)]).split(3) == [0, 2, 1]
+}
+
+test "several links with no records are undecided, and only a 0 can be split" {
+  shares = along(["a", "b"], [])
+  expect shares.is_undecided() and shares.basis == :linked
+  expect shares.split(0) == [0, 0]
+}
