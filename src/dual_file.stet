@@ -1,5 +1,5 @@
 // Reads the year of records that were coded both ways.
-import ./evidence { Evidence, TooManyRecords, is_total, is_unknown_code }
+import ./evidence { Evidence, Links, TooManyRecords, is_total, is_unknown_code }
 import ./report { Report }
 import ./sheet { Column, Sheet }
 
@@ -25,7 +25,7 @@ pub fn read_code(rows: Sheet, column: Column) -> Str {
 
 // A row is one business, unless there's a count column. A count that's missing or withheld is a
 // mistake here, since the shares would treat it as zero.
-pub fn read_evidence(text: Str, edit report: Report) -> Evidence {
+pub fn read_evidence(text: Str, edit report: Report, take links: Links? = none) -> Evidence {
   var rows = Sheet.open(text)
   region = rows.column("region")
   old_code = rows.column("old_code")
@@ -38,7 +38,7 @@ pub fn read_evidence(text: Str, edit report: Report) -> Evidence {
     report.note_unread_columns(rows.other_headings([region, old_code, new_code, year]))
   }
 
-  var evidence = Evidence.new(), first_year: Int? = none
+  var evidence = Evidence.new(links), first_year: Int? = none
   while rows.next() {
     rows.refuse_second_header([region, old_code, new_code])
 

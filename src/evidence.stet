@@ -1,12 +1,13 @@
-// The records that were coded both ways, counted for each region and for the whole country.
+// The records that were coded both ways, counted for each region and for the whole country. If
+// there's a table of links, those that don't follow it are set aside, and the rest are kept.
 import ./figures { Count }
 import ./shares { Basis, MinRecords, Shares, Tally }
 
-// One region's shares for each old code that has any records in the country.
+// One region's shares for each old code that has links, or without a table of those, any records.
 pub type Crosswalk = Map<Text, Shares>
 
 // A tally for each old code.
-type Tallies = Map<Text, Tally>
+pub type Tallies = Map<Text, Tally>
 
 // A row of the dual-coded records, which stands for `count` businesses.
 pub data Record { region: Text, old_code: Text, new_code: Text, count: Count }
@@ -52,21 +53,33 @@ pub fn Links.add(edit self, old_code: Str, new_code: Str) {
 }
 
 pub type Evidence {
+  pub readonly links: Links?,
   national: Tallies = Map(),
   by_region: Map<Text, Tallies> = Map(),
+  pub readonly set_aside: Tallies = Map(),  // For the whole country. They're in no other tally.
   total: Count = 0,  // No tally can overflow as long as this doesn't.
-  pub readonly records: ProofOnly<List<Record>> = proof_only([]),  // All that were added.
+  pub readonly records: ProofOnly<List<Record>> = proof_only([]),  // All that were kept.
+  pub readonly set_aside_records: ProofOnly<List<Record>> = proof_only([]),
 }
   claim every record in @records {
     are_real_names(record.region, record.old_code, record.new_code)
   }
-  claim @total == @records.sum(record => record.count)
+  claim every record in @records { allows(@links, record.old_code, record.new_code) }
+  claim @total == businesses_in(@records) + businesses_in(@set_aside_records)
   // A code is only tallied if it has records.
   claim every _, tally in @national {
     tally.values().sum() > 0 and every _, count in tally { count > 0 }
   }
   claim are_tallies_of(@national, @records, none)
   claim every region: Text { are_tallies_of(@by_region.get(region), @records, region) }
+  claim are_tallies_of(@set_aside, @set_aside_records, none)
+
+// With no table of links, any pair of codes is allowed.
+pub spec fn allows(links: Links?, old_code: Text, new_code: Text) -> Bool {
+  links?.has(old_code, new_code) else true
+}
+
+spec fn businesses_in(records: [Record]) -> Int { records.sum(record => record.count) }
 
 // Whether a record's names can be those of a business.
 spec fn are_real_names(region: Text, old_code: Text, new_code: Text) -> Bool {
@@ -117,10 +130,11 @@ spec fn are_tallies_of(tallies: Tallies?, records: [Record], region: Text?) -> B
 
 pub type TooManyRecords {}
 
-pub fn Evidence.new() -> Evidence {
-  claim result.records.is_empty()
+pub fn Evidence.new(take links: Links? = none) -> Evidence {
+  claim result.records.is_empty() and result.set_aside_records.is_empty()
+  claim identical(result.links, links)
 
-  Evidence {}
+  Evidence { links }
 }
 
 fn add_to(edit tallies: Tallies, old_code: Str, new_code: Str, records: Count) {
@@ -141,37 +155,66 @@ pub fn Evidence.add(edit self, region: Str, old_code: Str, new_code: Str, record
 
   // The records are counted under their own region and codes, and are only refused if there are too
   // many.
-  claim if succeeds and records > 0 {
+  spec is_kept = allows(old @links, old_code, new_code)
+  claim if succeeds and records > 0 and is_kept {
     @records == old @records + [Record { region, old_code, new_code, count: records }]
   } else {
     @records == old @records
   }
 
-  claim fails == (old @records.sum(record => record.count) + records > Int.max_value())
+  claim if succeeds and records > 0 and not is_kept {
+    @set_aside_records
+      == old @set_aside_records + [Record { region, old_code, new_code, count: records }]
+  } else {
+    @set_aside_records == old @set_aside_records
+  }
+
+  claim identical(@links, old @links)
+  claim fails
+    == (businesses_in(old @records) + businesses_in(old @set_aside_records) + records
+      > Int.max_value())
 
   // A cross-tabulation lists pairs of codes that no business has. They aren't flows.
   if records == 0 { return }
 
   @total = @total.checked_add(records) else fail TooManyRecords {}
-  add_to(edit @national, old_code, new_code, records)
-  add_to(edit @by_region.get_or_insert(region, Map()), old_code, new_code, records)
-  @records = proof_only(@records + [Record { region, old_code, new_code, count: records }])
+
+  // The region has records even if they're all set aside.
+  edit regional = @by_region.get_or_insert(region, Map())
+  spec record = Record { region, old_code, new_code, count: records }
+  if @links is some(links) and not links.has(old_code, new_code) {
+    add_to(edit @set_aside, old_code, new_code, records)
+    @set_aside_records = proof_only(@set_aside_records + [record])
+  } else {
+    add_to(edit regional, old_code, new_code, records)
+    add_to(edit @national, old_code, new_code, records)
+    @records = proof_only(@records + [record])
+  }
 }
 
 pub fn Evidence.regions(self) -> List<Text> { @by_region.keys() }
 
 pub fn Evidence.has_region(self, region: Str) -> Bool { @by_region.has(region) }
 
-// Whether these are the shares that the records give an old code in a region.
+// Whether a count can flow between two codes: along a link, or else where any record went.
+pub spec fn can_flow(links: Links?, records: [Record], old_code: Text, new_code: Text) -> Bool {
+  links?.has(old_code, new_code) else (recoded_as(records, none, old_code, new_code) > 0)
+}
+
+// Whether these are the shares that the links and the kept records give an old code in a region.
 pub spec fn are_shares_of(
   shares: Shares,
+  links: Links?,
   records: [Record],
   region: Text,
   old_code: Text,
   min_records: Int,
 ) -> Bool {
   is_firm = coded_as(records, none, old_code) >= min_records
-  basis: Basis = if shares.flows.size == 1 and is_firm {
+  basis: Basis = if links is not none
+      and (shares.flows.size == 1 or coded_as(records, none, old_code) == 0) {
+    :linked
+  } else if shares.flows.size == 1 and is_firm {
     :direct
   } else if coded_as(records, region, old_code) >= min_records {
     :regional
@@ -184,7 +227,7 @@ pub spec fn are_shares_of(
   source: Text? = if basis is :regional { region } else { none }
   shares.basis == basis
     and (every new_code: Text {
-      shares.reaches(new_code) == (recoded_as(records, none, old_code, new_code) > 0)
+      shares.reaches(new_code) == can_flow(links, records, old_code, new_code)
     })
     and every flow in shares.flows {
       flow.records == recoded_as(records, source, old_code, flow.new_code)
@@ -192,14 +235,16 @@ pub spec fn are_shares_of(
 }
 
 pub fn Evidence.crosswalk(self, region: Str, min_records: MinRecords) -> Crosswalk {
-  // An old code has shares just if it has records, in any region.
+  // An old code has shares just if it has links, or without a table of those, records in any
+  // region.
   claim every old_code: Text {
-    result.has(old_code) == (coded_as(@records, none, old_code) > 0)
+    result.has(old_code)
+      == ((@links?.by_old_code.has(old_code)) else (coded_as(@records, none, old_code) > 0))
   }
 
   // They come from this region's records if those are enough, and otherwise from the country's.
   claim every old_code, shares in result {
-    are_shares_of(shares, @records, region, old_code, min_records)
+    are_shares_of(shares, @links, @records, region, old_code, min_records)
   }
 
   // No count flows from or to a total, or a code that isn't known.
@@ -208,18 +253,19 @@ pub fn Evidence.crosswalk(self, region: Str, min_records: MinRecords) -> Crosswa
   }
 
   var crosswalk = Map<Text, Shares>()
-  for old_code, national in @national {
-    invariant every code: Text {
-      crosswalk.has(code) == (@national.has(code) and not _rest.has(code))
-    }
+  old_codes = @links?.by_old_code.keys() else @national.keys()
+  for at, old_code in old_codes {
+    invariant every code: Text { crosswalk.has(code) == old_codes[..at].has(code) }
 
     invariant every code, shares in crosswalk {
-      are_shares_of(shares, @records, region, code, min_records)
+      are_shares_of(shares, @links, @records, region, code, min_records)
     }
 
+    national = @national.get(old_code) else Map()
     regional = @by_region.get(region)?.get(old_code) else Map()
     proof @tallies_match(region, old_code, national, regional)
-    crosswalk[old_code] = Shares.derive(national, regional, min_records)
+    crosswalk[old_code] =
+      Shares.derive(national, regional, min_records, @links?.by_old_code.get(old_code))
   }
 
   prove every code: Text { tallied(@national, code) == coded_as(@records, none, code) }
@@ -233,7 +279,12 @@ proof fn Evidence.tallies_match(
   national: Tally,
   regional: Tally,
 ) {
-  require identical(@national.get(old_code), national)
+  require if @national.get(old_code) is some(tally) {
+    identical(national, tally)
+  } else {
+    national.is_empty()
+  }
+
   require if @by_region.get(region)?.get(old_code) is some(tally) {
     identical(regional, tally)
   } else {
