@@ -196,6 +196,11 @@ pub fn Evidence.regions(self) -> List<Text> { @by_region.keys() }
 
 pub fn Evidence.has_region(self, region: Str) -> Bool { @by_region.has(region) }
 
+// Whether an old code's counts can be assigned: it has kept records, or just one link.
+pub spec fn Evidence.assigns(self, old_code: Text) -> Bool {
+  coded_as(@records, none, old_code) > 0 or @links?.by_old_code.get(old_code)?.size == 1
+}
+
 // Whether a count can flow between two codes: along a link, or else where any record went.
 pub spec fn can_flow(links: Links?, records: [Record], old_code: Text, new_code: Text) -> Bool {
   links?.has(old_code, new_code) else (recoded_as(records, none, old_code, new_code) > 0)
@@ -240,6 +245,10 @@ pub fn Evidence.crosswalk(self, region: Str, min_records: MinRecords) -> Crosswa
   claim every old_code: Text {
     result.has(old_code)
       == ((@links?.by_old_code.has(old_code)) else (coded_as(@records, none, old_code) > 0))
+  }
+
+  claim every old_code: Text {
+    @assigns(old_code) == (result.get(old_code) is some(shares) and not shares.is_undecided())
   }
 
   // They come from this region's records if those are enough, and otherwise from the country's.

@@ -10,7 +10,7 @@ pub type OldTable = Map<Text, Figure>
 pub type Cell {
   pub readonly known: Count? = none,  // The sum of the parts from published counts, if it has any.
   pub readonly basis: Basis = :linked,  // The weakest basis of those parts.
-  pub readonly gap: Gap? = none,  // Set if one of its old codes has no published count.
+  pub readonly gap: Gap? = none,  // Set if nobody knows its part of one of its old codes.
 }
   claim @known is not none or @basis is :linked
 
@@ -56,6 +56,10 @@ pub spec fn published(figure: Figure) -> Int {
 
 pub spec fn published_sum(figures: Map<Text, Figure>) -> Int { figures.values().sum(published) }
 
+pub spec fn is_assigned(crosswalk: Crosswalk, old_code: Text) -> Bool {
+  crosswalk.get(old_code) is some(shares) and not shares.is_undecided()
+}
+
 // A code that has no row is missing.
 pub spec fn figure_of(table: OldTable, old_code: Text) -> Figure {
   table.get(old_code) else :unknown(:missing)
@@ -65,14 +69,15 @@ pub spec fn figure_of(table: OldTable, old_code: Text) -> Figure {
 pub spec type Mark =
   | reached      // anything at all
   | part(Basis)  // a part of a published count, on evidence that's at least this weak
-  | gap          // a figure that's missing or withheld
+  | gap          // a figure that's missing or withheld, or businesses that nobody can divide
   | withheld
 
 pub spec fn leaves_mark(figure: Figure, shares: Shares, mark: Mark) -> Bool {
+  has_parts = figure is :published(count) and (count == 0 or not shares.is_undecided())
   match mark {
     :reached => true
-    :part(basis) => figure is :published(_) and Int(shares.basis) >= Int(basis)
-    :gap => figure is :unknown(_)
+    :part(basis) => has_parts and Int(shares.basis) >= Int(basis)
+    :gap => not has_parts
     :withheld => figure is :unknown(:withheld)
   }
 }
@@ -148,11 +153,21 @@ spec fn is_distributed(
   }
 }
 
+// Any link of an undecided code may lack a part, unless there are no businesses to divide.
+fn passed_on(figure: Figure, shares: Shares) -> Figure {
+  if shares.is_undecided() and figure is :published(count) and count > 0 {
+    :unknown(:missing)
+  } else {
+    figure
+  }
+}
+
 fn distribute(edit cells: Map<Text, Cell>, figure: Figure, shares: Shares) {
-  claim known_sum(cells) == known_sum(old cells) + published(figure)
+  claim known_sum(cells)
+    == known_sum(old cells) + if shares.is_undecided() { 0 } else { published(figure) }
   claim is_distributed(old cells, cells, figure, shares, shares.flows.size)
 
-  match figure {
+  match passed_on(figure, shares) {
     :published(count) => {
       parts = shares.split(count)
       for at, flow in shares.flows {
@@ -189,6 +204,7 @@ pub fn recast(table: OldTable, crosswalk: Crosswalk) -> NewTable {
   // Any figure that relies on a split, or on thin evidence, is an estimate.
   claim every old_code, shares in crosswalk {
     if (shares.flows.size > 1 or shares.basis is :thin)
+        and not shares.is_undecided()
         and table.get(old_code) is some(:published(_)) {
       every flow in shares.flows { is_estimated(result.cells, flow.new_code) }
     }
@@ -201,10 +217,18 @@ pub fn recast(table: OldTable, crosswalk: Crosswalk) -> NewTable {
     }
   }
 
-  // Just the old codes that have no shares are unassigned, and their figures are unchanged.
+  // So do businesses whose code is undecided.
+  claim every old_code, shares in crosswalk {
+    if shares.is_undecided() and table.get(old_code) != :published(0) {
+      every flow in shares.flows { has_gap(result.cells, flow.new_code) }
+    }
+  }
+
+  // Just the old codes that have no shares or are undecided are unassigned, and their figures are
+  // unchanged.
   claim every old_code: Text {
     result.unassigned.get(old_code)
-      == if crosswalk.has(old_code) { none } else { table.get(old_code) }
+      == if is_assigned(crosswalk, old_code) { none } else { table.get(old_code) }
   }
 
   var cells = Map<Text, Cell>(), unassigned = Map<Text, Figure>()
@@ -221,7 +245,7 @@ pub fn recast(table: OldTable, crosswalk: Crosswalk) -> NewTable {
 
     invariant every code: Text {
       unassigned.get(code)
-        == if crosswalk.has(code) or _rest.has(code) { none } else { table.get(code) }
+        == if is_assigned(crosswalk, code) or _rest.has(code) { none } else { table.get(code) }
     }
 
     invariant every new_code: Text {
@@ -237,6 +261,7 @@ pub fn recast(table: OldTable, crosswalk: Crosswalk) -> NewTable {
 
     if crosswalk.get(old_code) is some(shares) {
       distribute(edit cells, figure, shares)
+      if shares.is_undecided() { unassigned[old_code] = figure }
     } else {
       unassigned[old_code] = figure
     }

@@ -1,4 +1,4 @@
-import ./evidence { Evidence }
+import ./evidence { Evidence, Links }
 
 // Old code A goes to new code 1, B splits 3:1 between 1 and 2, and C goes to 3.
 fn recast_sample(figures: [(Text, Figure)]) -> NewTable {
@@ -43,4 +43,30 @@ test "withheld outranks missing, in either order" {
 
 test "an old code with no records is unassigned" (figure: Figure) {
   expect recast_sample([("D", figure)]).unassigned == Map.of_pairs([("D", figure)])
+}
+
+// Old code A has 5 businesses and one link, to 1. B is linked to 1 and 2, and has no records.
+fn recast_undecided(figure: Figure) -> NewTable {
+  var links = Links.new()
+  links.add("A", "1")
+  links.add("B", "1")
+  links.add("B", "2")
+  table: OldTable = Map.of_pairs([("A", Figure.published(5)), ("B", figure)])
+  recast(table, Evidence.new(links).crosswalk("North", 4))
+}
+
+test "an undecided code is unassigned, and leaves no count at any of its links" {
+  figure = each(Figure.published(1), Figure.unknown(:missing), Figure.unknown(:withheld))
+  gap: Gap = if figure == :unknown(:withheld) { :withheld } else { :missing }
+  result = recast_undecided(figure)
+  expect result.cells["1"] == Cell { known: 5, basis: :linked, gap }
+  expect result.cells["2"] == Cell { gap }
+  expect result.unassigned == Map.of_pairs([("B", figure)])
+}
+
+test "an undecided code's 0 gives each link an exact 0, and is still unassigned" {
+  result = recast_undecided(:published(0))
+  expect result.cells["1"] == Cell { known: 5, basis: :linked }
+  expect result.cells["2"] == Cell { known: 0, basis: :linked }
+  expect result.unassigned == Map.of_pairs([("B", Figure.published(0))])
 }

@@ -1,6 +1,6 @@
 // Writes the recast series as CSV, sorted by region, year and code.
 import ./csv_text { csv_text }
-import ./evidence { Evidence, coded_as }
+import ./evidence { Evidence }
 import ./old_tables { OldTables, YearTable }
 import ./recast { recast }
 import ./report { Measure, Report, measure_of }
@@ -23,7 +23,7 @@ spec fn in_regions(tables: OldTables, which: [Text], old_code: Text, measure: Me
   })
 }
 
-// Whether the report has gained the amounts of the old codes that have no records, and no others.
+// Whether the report has gained the amounts of the old codes that are unassigned, and no others.
 spec fn has_noted(
   before: Report,
   after: Report,
@@ -32,7 +32,7 @@ spec fn has_noted(
 ) -> Bool {
   every code: Text {
     every measure: Measure {
-      gain = if coded_as(evidence.records, none, code) > 0 { 0 } else { amount(code, measure) }
+      gain = if evidence.assigns(code) { 0 } else { amount(code, measure) }
       after.noted(code, measure) == before.noted(code, measure) + gain
     }
   }
@@ -88,7 +88,7 @@ pub fn write_series<E>(
       and identical(new_table, recast(table.figures, evidence.crosswalk(region, min_records)))
   }
 
-  // The report gets each figure whose code has no records, in every region and year, just once.
+  // The report gets each figure whose code is unassigned, in every region and year, just once.
   claim if succeeds {
     has_noted(
       old report,

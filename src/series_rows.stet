@@ -3,7 +3,9 @@ part series_rules
 
 import ./evidence { Crosswalk }
 import ./figures { Count, Figure }
-import ./recast { Cell, NewTable, OldTable, has_mark, known_sum, published, published_sum, recast }
+import ./recast {
+  Cell, NewTable, OldTable, has_mark, is_assigned, known_sum, published, published_sum, recast,
+}
 
 pub const header = "region,year,new_code,count,quality,partial_count,basis,unassigned_old_code\n"
 

@@ -54,6 +54,7 @@ pub proof fn splits_are_estimates(
   require crosswalk.get(old_code) is some(shares)
     and shares.reaches(new_code)
     and (shares.flows.size > 1 or shares.basis is :thin)
+    and not shares.is_undecided()
   claim if recast(table, crosswalk) returns new_table
       and table_rows(region, year, new_table) returns rows {
     is_marked(rows, new_code, ["estimated", "missing+estimated", "withheld+estimated"])
@@ -63,7 +64,7 @@ pub proof fn splits_are_estimates(
 }
 
 // Each new code that an unknown figure could have gone to is written as missing or withheld, and
-// always as withheld if that figure is.
+// always as withheld if that figure is. So is each link of an undecided code whose figure isn't 0.
 pub proof fn unknowns_are_marked(
   region: Str,
   year: Int,
@@ -72,8 +73,10 @@ pub proof fn unknowns_are_marked(
   old_code: Text,
   new_code: Text,
 ) {
-  require table.get(old_code) is not some(:published(_))
-  require crosswalk.get(old_code) is some(shares) and shares.reaches(new_code)
+  require crosswalk.get(old_code) is some(shares)
+    and shares.reaches(new_code)
+    and (table.get(old_code) is not some(:published(_))
+      or (shares.is_undecided() and table.get(old_code) != :published(0)))
   claim if recast(table, crosswalk) returns new_table
       and table_rows(region, year, new_table) returns rows {
     is_marked(rows, new_code, ["missing", "missing+estimated", "withheld", "withheld+estimated"])
@@ -115,8 +118,8 @@ pub proof fn unknowns_are_blank(region: Str, year: Int, table: OldTable, crosswa
   }
 }
 
-// An old figure has an unassigned row just if its code has no shares, and that row shows it
-// unchanged.
+// An old figure has an unassigned row just if its code has no shares or is undecided, and that row
+// shows it unchanged.
 pub proof fn unassigned_are_written(
   region: Str,
   year: Int,
@@ -126,7 +129,7 @@ pub proof fn unassigned_are_written(
 ) {
   claim if recast(table, crosswalk) returns new_table
       and table_rows(region, year, new_table) returns rows {
-    if table.get(old_code) is some(figure) and not crosswalk.has(old_code) {
+    if table.get(old_code) is some(figure) and not is_assigned(crosswalk, old_code) {
       any row in rows { shows_unassigned(row, old_code, figure) }
     } else {
       every row in rows {
