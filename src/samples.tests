@@ -1,4 +1,6 @@
 // Small generated inputs, for the tests that compare the program with plain models.
+import ./evidence { Links }
+import ./links_file { read_links }
 
 // There are few of each, so that rows often overlap. They're in the order of the output.
 pub type Region = east | west
@@ -11,10 +13,17 @@ pub type Entry = number(u16) | blank | withheld
 
 pub data Record { region: Region, from: OldCode, to: NewCode, count: Few }
 pub data Row { region: Region, year: Year, code: OldCode, entry: Entry }
+pub data Link { from: OldCode, to: NewCode }
 
 pub fn dual_text(records: [Record]) -> Text {
   lines = records.map(r => "{r.region.name},{r.from.name},{r.to.name},{r.count}\n")
   "region,old_code,new_code,count\n" + lines.join("")
+}
+
+// Takes the links through a file, if there's a table of them.
+pub fn loaded(links: List<Link>?) -> Links? {
+  lines = (try links).map(link => "{link.from.name},{link.to.name}\n")
+  read_links("old_code,new_code\n" + lines.join(""))
 }
 
 pub fn table_text(rows: [Row]) -> Text {
@@ -40,4 +49,19 @@ pub fn without_repeats(rows: [Row]) -> List<Row> {
 // The records that went from `code` to each new code.
 pub fn flows(records: [Record], code: OldCode) -> List<Int> {
   NewCode.all.map(to => records.filter(r => r.from == code and r.to == to).sum(r => r.count))
+}
+
+pub fn kept(records: [Record], links: List<Link>?) -> List<Record> {
+  records.filter(r => links?.has(Link { from: r.from, to: r.to }) else true)
+}
+
+// The new codes that `code` is linked to, or with no table of links, that its records went to.
+pub fn targets(records: [Record], links: List<Link>?, code: OldCode) -> List<NewCode> {
+  NewCode.all.filter(
+    to => links?.has(Link { from: code, to }) else (flows(records, code)[Int(to)] > 0)
+  )
+}
+
+pub fn is_unassigned(records: [Record], links: List<Link>?, code: OldCode) -> Bool {
+  targets(records, links, code).size != 1 and flows(kept(records, links), code).sum() == 0
 }

@@ -3,13 +3,14 @@
 import csv
 import ./dual_file { read_evidence }
 import ./samples {
-  NewCode, OldCode, Record, Region, Row, Threshold, dual_text, flows, table_text, without_repeats,
+  Link, NewCode, OldCode, Record, Region, Row, Threshold, dual_text, flows, is_unassigned, kept,
+  loaded, table_text, targets, without_repeats,
 }
 
-fn run(dual: Str, old_rows: Str, min_records: MinRecords) -> Text {
+fn run(dual: Str, old_rows: Str, min_records: MinRecords, links: List<Link>? = none) -> Text {
   var tables = OldTables.new(), report = Report.new(), output = List<u8>()
   tables.add_file(old_rows)
-  evidence = read_evidence(dual, edit report)
+  evidence = read_evidence(dual, edit report, loaded(links))
   write_series(tables, evidence, min_records, edit report, bytes => output.extend(bytes))
   output.into_text() else panic("the output is text")
 }
@@ -33,6 +34,7 @@ fn apportion(count: Int, weights: [Int]) -> List<Int> {
 // Returns a new code's cells from count to basis, or none if nothing flows to it.
 fn model_cells(
   records: [Record],
+  links: List<Link>?,
   region: Region,
   table: [Row],
   to: NewCode,
@@ -40,17 +42,25 @@ fn model_cells(
 ) -> Text? {
   var total = 0, bases = List<Text>(), gaps = List<Text>()
   for code in OldCode.all {
-    national = flows(records, code)
-    regional = flows(records.filter(r => r.region == region), code)
-    if national[Int(to)] == 0 { continue }
+    national = flows(kept(records, links), code)
+    regional = flows(kept(records, links).filter(r => r.region == region), code)
+    ways = targets(records, links, code)
+    if not ways.has(to) { continue }
     match table.first_where(row => row.code == code)?.entry {
       none | some(:blank) => gaps.push("missing")
       some(:withheld) => gaps.push("withheld")
+      some(:number(count)) if links is not none and ways.size == 1 => {
+        total += count
+        bases.push("linked")
+      }
+      some(:number(count)) if national.sum() == 0 => {
+        if count == 0 { bases.push("linked") } else { gaps.push("missing") }
+      }
       some(:number(count)) => {
         is_local = regional.sum() >= threshold
         total += apportion(count, if is_local { regional } else { national })[Int(to)]
         if national.sum() < threshold { bases.push("thin") }
-        if national.count(weight => weight > 0) > 1 {
+        if ways.size > 1 {
           bases.push(if is_local { "regional" } else { "national" })
         }
 
@@ -59,31 +69,32 @@ fn model_cells(
     }
   }
 
-  weakest_first: List<Text> = ["thin", "national", "regional", "direct"]
+  weakest_first: List<Text> = ["thin", "national", "regional", "direct", "linked"]
   basis = weakest_first.first_where(name => bases.has(name)) else ""
+  is_exact = basis == "direct" or basis == "linked"
   if gaps.is_empty() and bases.is_empty() { return none }
   if gaps.is_empty() {
-    return "{total},{if basis == "direct" { "exact" } else { "estimated" }},,{basis}"
+    return "{total},{if is_exact { "exact" } else { "estimated" }},,{basis}"
   }
 
   gap = if gaps.has("withheld") { "withheld" } else { "missing" }
   if bases.is_empty() { return ",{gap},," }
-  ",{gap}{if basis == "direct" { "" } else { "+estimated" }},{total},{basis}"
+  ",{gap}{if is_exact { "" } else { "+estimated" }},{total},{basis}"
 }
 
-fn model(records: [Record], rows: [Row], threshold: Int) -> Text {
+fn model(records: [Record], rows: [Row], threshold: Int, links: List<Link>? = none) -> Text {
   var text = "region,year,new_code,count,quality,partial_count,basis,unassigned_old_code\n"
   for region in Region.all {
     for year in 1990..=1991 {
       table = rows.filter(row => row.region == region and row.year == year)
       if table.is_empty() { continue }
       for to in NewCode.all {
-        cells = model_cells(records, region, table, to, threshold) else continue
+        cells = model_cells(records, links, region, table, to, threshold) else continue
         text.add("{region.name},{year},{to.name},{cells},\n")
       }
 
       for row in table.sorted_by(row => Int(row.code)) {
-        if flows(records, row.code).sum() > 0 { continue }
+        if not is_unassigned(records, links, row.code) { continue }
         cells: Text = match row.entry {
           :number(count) => "{count},exact"
           :blank => ",missing"
@@ -109,13 +120,43 @@ test "the output matches the model" (
   expect run(dual_text(records.reversed()), table_text(rows.reversed()), threshold) == expected
 }
 
-test "each table's written numbers add up to its old total" (
+test "with links, the output matches the model" (
   records: List<Record>,
+  links: List<Link>,
   drawn: List<Row>,
   threshold: Threshold,
 ) {
   rows = without_repeats(drawn)
-  output = csv.rows(run(dual_text(records), table_text(rows), threshold), ',')
+  expected = model(records, rows, threshold, links)
+  expect run(dual_text(records), table_text(rows), threshold, links) == expected
+  expect run(
+    dual_text(records.reversed()),
+    table_text(rows.reversed()),
+    threshold,
+    links.reversed(),
+  ) == expected
+}
+
+test "records that are set aside never change the series" (
+  records: List<Record>,
+  links: List<Link>,
+  drawn: List<Row>,
+  threshold: Threshold,
+) {
+  old_rows = table_text(without_repeats(drawn))
+  expect run(dual_text(records), old_rows, threshold, links)
+    == run(dual_text(kept(records, links)), old_rows, threshold, links)
+}
+
+test "each table's written numbers add up to its old total" (
+  records: List<Record>,
+  drawn_links: List<Link>,
+  drawn: List<Row>,
+  threshold: Threshold,
+) {
+  links = each(none, some(drawn_links))
+  rows = without_repeats(drawn)
+  output = csv.rows(run(dual_text(records), table_text(rows), threshold, links), ',')
   for region in Region.all {
     for year in 1990..=1991 {
       written = output.filter(cells => cells[0] == region.name and cells[1] == "{year}")
@@ -129,10 +170,12 @@ test "each table's written numbers add up to its old total" (
 // If a count had taken an unknown figure for zero, it would change when that figure came to light.
 test "no count depends on a figure that isn't known" (
   records: List<Record>,
+  drawn_links: List<Link>,
   drawn: List<Row>,
   threshold: Threshold,
   hidden: u16,
 ) {
+  links = each(none, some(drawn_links))
   rows = without_repeats(drawn)
   var revealed = List<Row>()
   for row in rows {
@@ -140,8 +183,8 @@ test "no count depends on a figure that isn't known" (
   }
 
   revealed.append(rows.filter(row => row.entry is :number(_)))
-  later = run(dual_text(records), table_text(without_repeats(revealed)), threshold).lines()
-  for cells in csv.rows(run(dual_text(records), table_text(rows), threshold), ',') {
+  later = run(dual_text(records), table_text(without_repeats(revealed)), threshold, links).lines()
+  for cells in csv.rows(run(dual_text(records), table_text(rows), threshold, links), ',') {
     if not cells[3].is_empty() { expect later.has(cells.join(",")) }
   }
 }
