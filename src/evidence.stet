@@ -41,6 +41,8 @@ pub fn Links.has(self, old_code: Str, new_code: Str) -> Bool {
   @by_old_code.get(old_code) is some(new_codes) and new_codes.has(new_code)
 }
 
+pub fn Links.has_old_code(self, old_code: Str) -> Bool { @by_old_code.has(old_code) }
+
 pub fn Links.add(edit self, old_code: Str, new_code: Str) {
   proved require is_real_code(old_code) and is_real_code(new_code)
   claim every from: Text {
@@ -196,6 +198,16 @@ pub fn Evidence.regions(self) -> List<Text> { @by_region.keys() }
 
 pub fn Evidence.has_region(self, region: Str) -> Bool { @by_region.has(region) }
 
+// How many of an old code's businesses were set aside, and how many it has in all.
+pub fn Evidence.set_aside_of(self, old_code: Str) -> (Int, Int) {
+  claim result.0 == coded_as(@set_aside_records, none, old_code)
+  claim result.1 == result.0 + coded_as(@records, none, old_code)
+
+  set_aside = @set_aside.get(old_code)?.values().sum() else 0
+  kept = @national.get(old_code)?.values().sum() else 0
+  (set_aside, set_aside + kept)
+}
+
 // Whether an old code's counts can be assigned: it has kept records, or just one link.
 pub spec fn Evidence.assigns(self, old_code: Text) -> Bool {
   coded_as(@records, none, old_code) > 0 or @links?.by_old_code.get(old_code)?.size == 1
@@ -244,7 +256,7 @@ pub fn Evidence.crosswalk(self, region: Str, min_records: MinRecords) -> Crosswa
   // region.
   claim every old_code: Text {
     result.has(old_code)
-      == ((@links?.by_old_code.has(old_code)) else (coded_as(@records, none, old_code) > 0))
+      == (@links?.has_old_code(old_code) else (coded_as(@records, none, old_code) > 0))
   }
 
   claim every old_code: Text {

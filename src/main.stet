@@ -82,8 +82,8 @@ fn refuse_to_overwrite(inputs: [cli.File], out: cli.File?) {
   }
 }
 
-fn print_report(report: Report) {
-  for line in report.lines() { Log.line("recast: {system.unquoted_line(line)}") }
+fn print_report(report: Report, evidence: Evidence) {
+  for line in report.lines(evidence) { Log.line("recast: {system.unquoted_line(line)}") }
 }
 
 fn run_series(table_files: [cli.File], options: Options) {
@@ -102,7 +102,7 @@ fn run_series(table_files: [cli.File], options: Options) {
     fail Failure.cannot_write("{e}")
   }
 
-  print_report(report)
+  print_report(report, evidence)
 }
 
 fn run_shares(options: Options) {
@@ -118,7 +118,7 @@ fn run_shares(options: Options) {
     fail Failure.cannot_write("{e}")
   }
 
-  print_report(report)
+  print_report(report, evidence)
 }
 
 fn report_error(exit_code: u8, message: Str) -> u8 {

@@ -1,7 +1,7 @@
-// What the person who ran the command should know: what couldn't be assigned, the columns that may
-// hold counts but weren't read, and the signs of a region or a code that's spelled differently in
-// the two kinds of file.
-import ./evidence { Crosswalk }
+// What the person who ran the command should know: what couldn't be assigned, the records that were
+// set aside, the columns that may hold counts but weren't read, and the signs of a region or a code
+// that's spelled differently from one kind of file to another.
+import ./evidence { Crosswalk, Evidence }
 import ./figures { Figure }
 import ./recast { OldTable }
 
@@ -95,12 +95,25 @@ pub fn Report.note_absent_rows(
   table: OldTable,
   crosswalk: Crosswalk,
 ) {
-  for old_code, _ in crosswalk {
+  claim every code: Text {
+    every measure: Measure { @noted(code, measure) == (old self).noted(code, measure) }
+  }
+
+  for old_code, shares in crosswalk {
     if table.has(old_code) { continue }
+
+    // An unassigned code's gaps have a line of their own, which this gets even if no table has it.
+    if shares.is_undecided() {
+      _ = @unassigned.get_or_insert(old_code, Unassigned {})
+      continue
+    }
+
     @absent_rows += 1
     if @first_absent_row is none { @first_absent_row = "{old_code} in {region} in {year}" }
   }
 }
+
+fn Unassigned.tables(self) -> Int { @published + @unknown }
 
 fn Unassigned.amounts(self) -> Text {
   // It begins with the number of businesses if any are known, and never calls an unknown amount 0.
@@ -117,10 +130,24 @@ fn Unassigned.amounts(self) -> Text {
   if @published == 0 { unknown } else { "{published}, and {unknown}" }
 }
 
-fn unassigned_line(old_code: Str, total: Unassigned) -> Text {
+fn why_unassigned(old_code: Str, evidence: Evidence) -> Text {
+  links = evidence.links else return "has no dual-coded records"
+  if links.has_old_code(old_code) {
+    "has several links and no records to choose by"
+  } else {
+    "has no links"
+  }
+}
+
+fn unassigned_line(old_code: Str, total: Unassigned, evidence: Evidence) -> Text {
   claim result.starts_with("old code {old_code} ") and result.ends_with(": {total.amounts()}")
 
-  "old code {old_code} has no dual-coded records. Unassigned: {total.amounts()}"
+  "old code {old_code} {why_unassigned(old_code, evidence)}. Unassigned: {total.amounts()}"
+}
+
+fn set_aside_line(old_code: Str, evidence: Evidence) -> Text {
+  (set_aside, all) = evidence.set_aside_of(old_code)
+  "old code {old_code} has records that follow no link. Set aside: {set_aside} of {all}"
 }
 
 fn unread_line(headings: [Text]) -> Text {
@@ -129,21 +156,30 @@ fn unread_line(headings: [Text]) -> Text {
     + "Not read: {names.join(", ")}"
 }
 
-pub fn Report.lines(self) -> List<Text> {
-  claim every old_code, total in @unassigned { result.has(unassigned_line(old_code, total)) }
+pub fn Report.lines(self, evidence: Evidence) -> List<Text> {
+  claim every old_code, total in @unassigned {
+    total.tables() == 0 or result.has(unassigned_line(old_code, total, evidence))
+  }
 
   var lines = List<Text>()
   if not @unread_columns.is_empty() { lines.push(unread_line(@unread_columns)) }
 
+  for old_code in evidence.set_aside.keys().sorted() {
+    lines.push(set_aside_line(old_code, evidence))
+  }
+
   codes = @unassigned.keys().sorted()
   for at, old_code in codes {
-    invariant every code in codes[..at] { lines.has(unassigned_line(code, @unassigned[code])) }
+    invariant every code in codes[..at] {
+      @unassigned[code].tables() == 0
+        or lines.has(unassigned_line(code, @unassigned[code], evidence))
+    }
 
     total = @unassigned[old_code]
-    lines.push(unassigned_line(old_code, total))
+    if total.tables() != 0 { lines.push(unassigned_line(old_code, total, evidence)) }
 
-    // No new code is marked for these gaps, so only the report can show them.
-    absent_from = @tables - total.published - total.unknown
+    // Unless the code has links, no new code is marked for these gaps, so only this can show them.
+    absent_from = @tables - total.tables()
     if absent_from > 0 {
       tables = absent_from.with_noun("table", "tables")
       lines.push("old code {old_code} has no row in {tables}, where it counts as missing")

@@ -2,16 +2,22 @@
 import ./dual_file { read_evidence }
 import ./old_tables { OldTables }
 import ./samples {
-  OldCode, Record, Region, Row, Threshold, dual_text, flows, table_text, without_repeats,
+  Link, OldCode, Record, Region, Row, Threshold, dual_text, flows, is_unassigned, kept, loaded,
+  table_text, targets, without_repeats,
 }
 import ./series { write_series }
 
-fn report_lines(records: [Record], rows: [Row], threshold: Threshold) -> List<Text> {
+fn report_lines(
+  records: [Record],
+  links: List<Link>?,
+  rows: [Row],
+  threshold: Threshold,
+) -> List<Text> {
   var tables = OldTables.new(), report = Report.new()
   tables.add_file(table_text(rows))
-  evidence = read_evidence(dual_text(records), edit report)
+  evidence = read_evidence(dual_text(records), edit report, loaded(links))
   write_series(tables, evidence, threshold, edit report, _ => {})
-  report.lines()
+  report.lines(evidence)
 }
 
 fn in_tables(count: Int) -> Text {
@@ -29,13 +35,13 @@ fn model_amounts(rows: [Row]) -> Text {
   amounts.join(", and ")
 }
 
-// The figures that a table lacks, of the old codes that have records.
-fn absent_figures(records: [Record], rows: [Row]) -> Set<Text> {
+// The figures that a table lacks, of the old codes that aren't unassigned.
+fn absent_figures(records: [Record], links: List<Link>?, rows: [Row]) -> Set<Text> {
   var absent = Set<Text>()
   for row in rows {
     table = rows.filter(other => other.region == row.region and other.year == row.year)
     for code in OldCode.all {
-      if flows(records, code).sum() > 0 and not table.any(other => other.code == code) {
+      if not is_unassigned(records, links, code) and not table.any(other => other.code == code) {
         absent.add("{code.name} in {row.region.name} in {row.year}")
       }
     }
@@ -46,18 +52,36 @@ fn absent_figures(records: [Record], rows: [Row]) -> Set<Text> {
 
 test "the report matches the model" (
   records: List<Record>,
+  drawn_links: List<Link>,
   drawn: List<Row>,
   threshold: Threshold,
 ) {
+  links = each(none, some(drawn_links))
   rows = without_repeats(drawn)
   tables = Set.of(rows.map(row => (row.region, row.year)))
   var expected = List<Text>()
   for code in OldCode.all {
-    given = rows.filter(row => row.code == code)
-    if given.is_empty() or flows(records, code).sum() > 0 { continue }
+    all = flows(records, code).sum()
+    set_aside = all - flows(kept(records, links), code).sum()
+    if set_aside == 0 { continue }
     expected.push(
-      "old code {code.name} has no dual-coded records. Unassigned: {model_amounts(given)}"
+      "old code {code.name} has records that follow no link. Set aside: {set_aside} of {all}"
     )
+  }
+
+  for code in OldCode.all {
+    given = rows.filter(row => row.code == code)
+    has_links = not targets(records, links, code).is_empty()
+    if not is_unassigned(records, links, code) or (given.is_empty() and not has_links) { continue }
+    reason: Text = match (links, has_links) {
+      (none, _) => "no dual-coded records"
+      (some(_), false) => "no links"
+      (some(_), true) => "several links and no records to choose by"
+    }
+
+    if not given.is_empty() {
+      expected.push("old code {code.name} has {reason}. Unassigned: {model_amounts(given)}")
+    }
 
     absent_from = tables.size - given.size
     if absent_from > 0 {
@@ -76,8 +100,8 @@ test "the report matches the model" (
     }
   }
 
-  var lines = report_lines(records, rows, threshold)
-  absent = absent_figures(records, rows)
+  var lines = report_lines(records, links, rows, threshold)
+  absent = absent_figures(records, links, rows)
   if not absent.is_empty() {
     // Any one of them will do as the example.
     last = lines.pop() else ""
@@ -90,20 +114,24 @@ test "the report matches the model" (
   expect lines == expected
 }
 
-test "leaving out a figure never goes unreported, if another table has its code" (
+test "leaving out a figure never goes unreported, if another table has its code or it has a link" (
   records: List<Record>,
+  drawn_links: List<Link>,
   drawn: List<Row>,
   threshold: Threshold,
 ) {
+  links = each(none, some(drawn_links))
   rows = without_repeats(drawn)
   for left_out in rows {
     others = rows.filter(row => row != left_out)
     has_table = others.any(row => row.region == left_out.region and row.year == left_out.year)
-    if not has_table or not others.any(row => row.code == left_out.code) { continue }
+    has_link = links?.any(link => link.from == left_out.code) else false
+    if not has_table or not (has_link or others.any(row => row.code == left_out.code)) { continue }
 
     // The report differs from the one for a zero, and says that something is missing.
-    lines = report_lines(records, others, threshold)
-    with_zero = report_lines(records, others + [Row { ..left_out, entry: :number(0) }], threshold)
+    lines = report_lines(records, links, others, threshold)
+    with_zero =
+      report_lines(records, links, others + [Row { ..left_out, entry: :number(0) }], threshold)
     expect lines.any(line => line.contains("missing") and not with_zero.has(line))
   }
 }
