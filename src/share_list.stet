@@ -1,6 +1,6 @@
 // Writes the shares as CSV, so that they can be reviewed.
 import ./csv_text { csv_text }
-import ./evidence { Crosswalk, Evidence }
+import ./evidence { Crosswalk, Evidence, Tallies }
 import ./shares { MinRecords }
 
 const header = "region,old_code,new_code,records,all_records,share,basis\n"
@@ -12,19 +12,32 @@ fn crosswalk_rows(region: Str, crosswalk: Crosswalk) -> List<[Text; 7]> {
   var rows = List<[Text; 7]>()
   for old_code in crosswalk.keys().sorted() {
     shares = crosswalk[old_code]
+    if shares.is_undecided() { continue }
     all_records = shares.flows.sum(flow => flow.records)
     for flow in shares.flows {
       // This is only for reading. Counts are split by the whole numbers of records.
-      share = (F64(flow.records) / F64(all_records)).to_fixed(4)
+      share = if shares.basis is :linked { 1.0 } else { F64(flow.records) / F64(all_records) }
       rows.push([
         region,
         old_code,
         flow.new_code,
         "{flow.records}",
         "{all_records}",
-        share,
+        share.to_fixed(4),
         shares.basis.name,
       ])
+    }
+  }
+
+  rows
+}
+
+fn set_aside_rows(set_aside: Tallies) -> List<[Text; 7]> {
+  var rows = List<[Text; 7]>()
+  for old_code in set_aside.keys().sorted() {
+    tally = set_aside[old_code]
+    for new_code in tally.keys().sorted() {
+      rows.push([whole_country, old_code, new_code, "{tally[new_code]}", "", "", "set_aside"])
     }
   }
 
@@ -37,4 +50,6 @@ pub fn write_shares<E>(evidence: Evidence, min_records: MinRecords, add: fn([u8]
   for region in evidence.regions().sorted() {
     add(csv_text(crosswalk_rows(region, evidence.crosswalk(region, min_records))))
   }
+
+  add(csv_text(set_aside_rows(evidence.set_aside)))
 }

@@ -2,24 +2,37 @@
 import csv
 import ./dual_file { read_evidence }
 import ./report { Report }
-import ./samples { NewCode, OldCode, Record, Region, Threshold, dual_text, flows }
+import ./samples {
+  Link, NewCode, OldCode, Record, Region, Threshold, dual_text, flows, is_unassigned, kept, loaded,
+  targets,
+}
 
-fn listed_rows(records: [Record], threshold: Threshold) -> List<List<Text>> {
+fn listed_rows(records: [Record], links: List<Link>?, threshold: Threshold) -> List<List<Text>> {
   var report = Report.new(), output = List<u8>()
-  evidence = read_evidence(dual_text(records), edit report)
+  evidence = read_evidence(dual_text(records), edit report, loaded(links))
   write_shares(evidence, threshold, bytes => output.extend(bytes))
   csv.rows(output.utf8() else panic("the output is text"), ',')
 }
 
 // One region's rows, without their share column. `local` is that region's part of the records.
-fn model_rows(name: Str, local: [Record], records: [Record], threshold: Int) -> List<Text> {
+fn model_rows(
+  name: Str,
+  local: [Record],
+  records: [Record],
+  links: List<Link>?,
+  threshold: Int,
+) -> List<Text> {
   var rows = List<Text>()
   for code in OldCode.all {
-    national = flows(records, code)
-    regional = flows(local, code)
-    (weights, basis): (List<Int>, Text) = if national.sum() < threshold {
+    if is_unassigned(records, links, code) { continue }
+    national = flows(kept(records, links), code)
+    regional = flows(kept(local, links), code)
+    ways = targets(records, links, code)
+    (weights, basis): (List<Int>, Text) = if links is not none and ways.size == 1 {
+      (national, "linked")
+    } else if national.sum() < threshold {
       (national, "thin")
-    } else if national.count(weight => weight > 0) == 1 {
+    } else if ways.size == 1 {
       (national, "direct")
     } else if regional.sum() >= threshold {
       (regional, "regional")
@@ -27,8 +40,7 @@ fn model_rows(name: Str, local: [Record], records: [Record], threshold: Int) -> 
       (national, "national")
     }
 
-    for to in NewCode.all {
-      if national[Int(to)] == 0 { continue }
+    for to in ways {
       rows.push("{name},{code.name},{to.name},{weights[Int(to)]},{weights.sum()},{basis}")
     }
   }
@@ -36,26 +48,46 @@ fn model_rows(name: Str, local: [Record], records: [Record], threshold: Int) -> 
   rows
 }
 
-test "the list matches the model" (records: List<Record>, threshold: Threshold) {
+test "the list matches the model" (
+  records: List<Record>,
+  drawn_links: List<Link>,
+  threshold: Threshold,
+) {
+  links = each(none, some(drawn_links))
   var expected: List<Text> = ["region,old_code,new_code,records,all_records,basis"]
-  expected.append(model_rows("", [], records, threshold))
+  expected.append(model_rows("", [], records, links, threshold))
   for region in Region.all {
     local = records.filter(record => record.region == region and record.count > 0)
     if not local.is_empty() {
-      expected.append(model_rows(region.name, local, records, threshold))
+      expected.append(model_rows(region.name, local, records, links, threshold))
     }
   }
 
-  listed = listed_rows(records, threshold)
+  for code in OldCode.all {
+    for to in NewCode.all {
+      set_aside = flows(records, code)[Int(to)] - flows(kept(records, links), code)[Int(to)]
+      if set_aside > 0 {
+        expected.push(",{code.name},{to.name},{set_aside},,set_aside")
+      }
+    }
+  }
+
+  listed = listed_rows(records, links, threshold)
   expect listed.map(cells => (cells[..5] + cells[6..]).join(",")) == expected
-  expect listed_rows(records.reversed(), threshold) == listed
+  expect listed_rows(records.reversed(), links?.reversed(), threshold) == listed
 }
 
 test "a share is its row's fraction, to the nearest of four places" (
   records: List<Record>,
+  drawn_links: List<Link>,
   threshold: Threshold,
 ) {
-  for cells in listed_rows(records, threshold)[1..] {
+  for cells in listed_rows(records, each(none, some(drawn_links)), threshold)[1..] {
+    if cells[6] == "linked" or cells[6] == "set_aside" {
+      expect cells[5] == if cells[6] == "linked" { "1.0000" } else { "" }
+      continue
+    }
+
     (part, all) =
       (cells[3].to_int() else panic("a number"), cells[4].to_int() else panic("a number"))
     expect cells[5].size == 6 and cells[5][1] == '.'
