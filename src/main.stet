@@ -3,7 +3,8 @@ import cli
 import io
 import system
 import ./dual_file { read_evidence }
-import ./evidence { Evidence }
+import ./evidence { Evidence, Links }
+import ./links_file { read_links }
 import ./old_tables { OldTables }
 import ./report { Report }
 import ./series { write_series }
@@ -22,12 +23,17 @@ type TableFiles = List<cli.File> where it.size > 0
 
 data Options {
   dual: cli.File,                // records coded both ways, with columns region,old_code,new_code
+  links: cli.File?,              // the official table of links, with columns old_code,new_code
   min_records: MinRecords = 10,  // fewer records of an old code than this are thin evidence
   out: cli.File?,                // write here, and not to standard output
 }
 
 Command is cli.Cli
 Options is cli.Cli { dual as "-d --dual", out as "-o --out" }
+
+fn Options.inputs(self) -> List<cli.File> {
+  if @links is some(links) { [@dual, links] } else { [@dual] }
+}
 
 type Failure = bad_input(Text) | cannot_start(Text) | cannot_write(Text)
 
@@ -40,6 +46,11 @@ spec fn is_spared(input: cli.File, out: Path?) -> Bool {
   if out is some(output) { io.is_same_file(input.path(), output) returned false } else { true }
 }
 
+spec fn are_spared(options: Options, out: Path?) -> Bool {
+  is_spared(options.dual, out)
+    and if options.links is some(links) { is_spared(links, out) } else { true }
+}
+
 fn read_input(file: cli.File) -> Text {
   io.read_text(file.path()) catch e {
     fail if e.reason is :not_utf8 { Failure.bad_input("{e}") } else { Failure.cannot_start("{e}") }
@@ -50,9 +61,16 @@ fn mistake_in(file: cli.File, mistake: Mistake) -> Failure {
   :bad_input("{file.text()}:{mistake.line}: {mistake.message}")
 }
 
-fn load_evidence(file: cli.File, edit report: Report) -> Evidence {
+fn load_links(given: cli.File?) -> Links? {
+  file = try given
   text = read_input(file)
-  read_evidence(text, edit report) catch mistake { fail mistake_in(file, mistake) }
+  read_links(text) catch mistake { fail mistake_in(file, mistake) }
+}
+
+fn load_evidence(options: Options, edit report: Report) -> Evidence {
+  links = load_links(options.links)
+  text = read_input(options.dual)
+  read_evidence(text, edit report, links) catch mistake { fail mistake_in(options.dual, mistake) }
 }
 
 fn load_tables(files: [cli.File]) -> OldTables {
@@ -88,12 +106,12 @@ fn print_report(report: Report, evidence: Evidence) {
 
 fn run_series(table_files: [cli.File], options: Options) {
   claim before io.save_or_print(out, _) {
-    is_spared(options.dual, out) and every file in table_files { is_spared(file, out) }
+    are_spared(options, out) and every file in table_files { is_spared(file, out) }
   }
 
-  refuse_to_overwrite(table_files + [options.dual], options.out)
+  refuse_to_overwrite(table_files + options.inputs(), options.out)
   var report = Report.new()
-  evidence = load_evidence(options.dual, edit report)
+  evidence = load_evidence(options, edit report)
   tables = load_tables(table_files)
   io.save_or_print(
     options.out?.path(),
@@ -106,11 +124,11 @@ fn run_series(table_files: [cli.File], options: Options) {
 }
 
 fn run_shares(options: Options) {
-  claim before io.save_or_print(out, _) { is_spared(options.dual, out) }
+  claim before io.save_or_print(out, _) { are_spared(options, out) }
 
-  refuse_to_overwrite([options.dual], options.out)
+  refuse_to_overwrite(options.inputs(), options.out)
   var report = Report.new()
-  evidence = load_evidence(options.dual, edit report)
+  evidence = load_evidence(options, edit report)
   io.save_or_print(
     options.out?.path(),
     add => write_shares(evidence, options.min_records, add),
