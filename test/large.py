@@ -1,8 +1,10 @@
 #!/usr/bin/env python3
 # Runs the built program, $PROGRAM, on 40 years of tables for 600 old codes, and checks that each
-# region and year adds up, as do the report's amounts. An argument sets the number of regions.
+# region and year adds up, as do the report's amounts. Then it does so with links, and checks that
+# miscoded records change nothing. An argument sets the number of regions.
 import collections
 import csv
+import filecmp
 import os
 import random
 import subprocess
@@ -38,15 +40,51 @@ for year in range(1968, 2008):
                     code_totals[code] += count
                 table.write(f"{region},{year},{code},{count}\n")
 
-command = [os.environ["PROGRAM"], "series", "--dual", "dual.csv", "-o", "new.csv", *files]
-report = subprocess.run(command, check=True, stderr=subprocess.PIPE, text=True).stderr
-reported = [(words[3], int(words[9])) for words in map(str.split, report.splitlines())]
-assert reported == [(code, code_totals[code]) for code in old_codes[-5:]], report
 
-new_totals = collections.Counter()
-with open("new.csv") as series:
-    for row in csv.DictReader(series):
-        assert (row["count"] != "") == (row["quality"] in ("exact", "estimated")), row
-        new_totals[row["region"], row["year"]] += int(row["count"] or row["partial_count"] or 0)
 
-assert new_totals == old_totals
+# Returns the words of each line of the report.
+def recast(out, *options):
+    command = [os.environ["PROGRAM"], "series", "--dual", "dual.csv", "-o", out, *options, *files]
+    report = subprocess.run(command, check=True, stderr=subprocess.PIPE, text=True).stderr
+    return [line.split() for line in report.splitlines()]
+
+
+# Checks the totals, and returns the new codes.
+def check_series(out, report):
+    reported = [(words[3], int(words[words.index("Unassigned:") + 1])) for words in report]
+    assert reported == [(code, code_totals[code]) for code in old_codes[-5:]], report
+
+    new_totals = collections.Counter()
+    new_codes = set()
+    with open(out) as series:
+        for row in csv.DictReader(series):
+            assert (row["count"] != "") == (row["quality"] in ("exact", "estimated")), row
+            new_totals[row["region"], row["year"]] += int(row["count"] or row["partial_count"] or 0)
+            new_codes.add(row["new_code"])
+
+    assert new_totals == old_totals
+    return new_codes - {""}
+
+
+check_series("new.csv", recast("new.csv"))
+
+# The last old code has several links to choose between, and the other four without records have none.
+links = {**targets, old_codes[-1]: [0, 700]}
+with open("links.csv", "w") as table:
+    table.write("old_code,new_code\n")
+    table.writelines(f"{code},N{to}\n" for code in links for to in links[code])
+
+new_codes = check_series("linked.csv", recast("linked.csv", "--links", "links.csv"))
+assert new_codes == {f"N{to}" for code in links for to in links[code]}
+
+miscoded = collections.Counter()
+with open("dual.csv", "a") as dual:
+    for _ in range(40 * len(regions)):
+        code, to = rng.choice(old_codes), rng.randrange(700)
+        if to not in links.get(code, []):
+            miscoded[code] += 1
+            dual.write(f"{rng.choice(regions)},{code},N{to}\n")
+
+report = recast("miscoded.csv", "--links", "links.csv")
+assert [(words[3], int(words[-3])) for words in report[:-5]] == sorted(miscoded.items()), report
+assert filecmp.cmp("linked.csv", "miscoded.csv", shallow=False)
