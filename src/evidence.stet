@@ -282,6 +282,8 @@ pub fn Evidence.crosswalk(self, region: Str, min_records: MinRecords) -> Crosswa
       are_shares_of(shares, @links, @records, region, code, min_records)
     }
 
+    invariant every code, shares in crosswalk { shares.is_undecided() != @assigns(code) }
+
     national = @national.get(old_code) else Map()
     regional = @by_region.get(region)?.get(old_code) else Map()
     proof @tallies_match(region, old_code, national, regional)
@@ -290,7 +292,20 @@ pub fn Evidence.crosswalk(self, region: Str, min_records: MinRecords) -> Crosswa
   }
 
   prove every code: Text { tallied(@national, code) == coded_as(@records, none, code) }
+  prove every code, shares in crosswalk {
+    every flow in shares.flows { is_real_code(code) and is_real_code(flow.new_code) }
+  } by {
+    prove shares.reaches(flow.new_code)
+    @flows_are_real(code, flow.new_code)
+  }
+
   crosswalk
+}
+
+proof fn Evidence.flows_are_real(self, old_code: Text, new_code: Text) {
+  claim if can_flow(@links, @records, old_code, new_code) {
+    is_real_code(old_code) and is_real_code(new_code)
+  }
 }
 
 proof fn Evidence.tallies_match(

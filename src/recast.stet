@@ -172,6 +172,7 @@ fn distribute(edit cells: Map<Text, Cell>, figure: Figure, shares: Shares) {
       parts = shares.split(count)
       for at, flow in shares.flows {
         invariant is_distributed(old cells, cells, figure, shares, at)
+        invariant known_sum(cells) == known_sum(old cells) + parts[..at].sum()
 
         // A part that rounds to 0 is added too, since that 0 is an estimate.
         cells.get_or_insert(flow.new_code, Cell {}).add_part(parts[at], shares.basis)
@@ -309,5 +310,15 @@ pub proof fn exact_is_whole(table: OldTable, crosswalk: Crosswalk, new_code: Tex
       part_of(figure, crosswalk.get(old_code), new_code)
         == whole_of(figure, crosswalk.get(old_code), new_code)
     }
+  }
+}
+
+// A new code gets no more than the whole old counts that flow to it.
+pub proof fn parts_are_within_wholes(table: OldTable, crosswalk: Crosswalk, new_code: Text) {
+  claim parts_sum(table, crosswalk, new_code) <= wholes_sum(table, crosswalk, new_code)
+
+  prove every old_code, figure in table {
+    part_of(figure, crosswalk.get(old_code), new_code)
+      <= whole_of(figure, crosswalk.get(old_code), new_code)
   }
 }

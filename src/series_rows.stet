@@ -1,11 +1,13 @@
 // The rows of the series for one region and year, and the rules that they keep.
 part series_rules
 
-import ./evidence { Crosswalk }
+import ./evidence { Crosswalk, Evidence, allows }
 import ./figures { Count, Figure }
 import ./recast {
-  Cell, NewTable, OldTable, has_mark, is_assigned, known_sum, published, published_sum, recast,
+  Cell, NewTable, OldTable, has_mark, is_assigned, known_sum, parts_are_within_wholes, wholes_sum,
+  published, published_sum, recast,
 }
+import ./shares { MinRecords }
 
 pub const header = "region,year,new_code,count,quality,partial_count,basis,unassigned_old_code\n"
 

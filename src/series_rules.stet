@@ -138,3 +138,64 @@ pub proof fn unassigned_are_written(
     }
   }
 }
+
+// With links, a table has a row for each new code in them, and for no other.
+pub proof fn rows_are_those_linked(
+  region: Str,
+  year: Int,
+  table: OldTable,
+  evidence: Evidence,
+  min_records: MinRecords,
+  new_code: Text,
+) {
+  require evidence.links is not none
+  claim if evidence.crosswalk(region, min_records) returns crosswalk
+      and recast(table, crosswalk) returns new_table
+      and table_rows(region, year, new_table) returns rows {
+    (any row in rows { is_row_of(row, new_code) })
+      == any old_code: Text { allows(evidence.links, old_code, new_code) }
+  }
+
+  if evidence.crosswalk(region, min_records) returns crosswalk
+      and recast(table, crosswalk) returns new_table {
+    rows_by_code(region, year, new_table)
+    prove new_table.cells.has(new_code) == has_mark(new_table.cells, new_code, :reached)
+    prove every old_code: Text {
+      allows(evidence.links, old_code, new_code)
+        == (crosswalk.get(old_code) is some(shares) and shares.reaches(new_code))
+    }
+  }
+}
+
+// A new code's row never shows more businesses than the old codes that are linked to it have.
+pub proof fn businesses_follow_the_links(
+  region: Str,
+  year: Int,
+  table: OldTable,
+  evidence: Evidence,
+  min_records: MinRecords,
+  new_code: Text,
+) {
+  spec linked = table.entry_list().sum(entry => if allows(evidence.links, entry.key, new_code) {
+    published(entry.value)
+  } else {
+    0
+  })
+
+  claim if evidence.crosswalk(region, min_records) returns crosswalk
+      and recast(table, crosswalk) returns new_table
+      and table_rows(region, year, new_table) returns rows {
+    every row in rows { not is_row_of(row, new_code) or businesses_in(row) <= linked }
+  }
+
+  if evidence.crosswalk(region, min_records) returns crosswalk
+      and recast(table, crosswalk) returns new_table {
+    rows_by_code(region, year, new_table)
+    parts_are_within_wholes(table, crosswalk, new_code)
+    prove every old_code, shares in crosswalk {
+      not shares.reaches(new_code) or allows(evidence.links, old_code, new_code)
+    }
+
+    prove wholes_sum(table, crosswalk, new_code) <= linked
+  }
+}

@@ -59,6 +59,8 @@ pub fn Shares.derive(
   min_records: MinRecords,
   links: Set<Text>? = none,
 ) -> Shares {
+  proved require links?.size != 0
+
   spec ways = links?.size else national.size
   spec is_linked = links is not none and (ways == 1 or national.is_empty())
   claim result.flows.size == ways
@@ -66,6 +68,7 @@ pub fn Shares.derive(
     result.reaches(new_code) == (links?.has(new_code) else national.has(new_code))
   }
 
+  claim result.is_undecided() == (is_linked and ways > 1)
   claim (result.basis is :linked) == is_linked
   claim (result.basis is :thin) == (not is_linked and national.values().sum() < min_records)
   claim (result.basis is :direct)
@@ -87,9 +90,20 @@ pub fn Shares.derive(
 
   // A tie in rounding goes to the earlier flow, so the order mustn't depend on the input's.
   new_codes = (links?.keys() else national.keys()).sorted()
+  prove new_codes.all_distinct(code => code)
   flows = new_codes.map(code => Flow { new_code: code, records: tally.get(code) else 0 })
   if basis is not :linked and flows.sum(flow => flow.records) == 0 {
     panic("a tally has records, all of them in the national one and along the links")
+  }
+
+  prove every code: Text {
+    new_codes.has(code) == (links?.has(code) else national.has(code))
+  }
+
+  prove every flow in flows { new_codes.has(flow.new_code) }
+  prove every at, code in new_codes { flows[at].new_code == code }
+  prove every code in new_codes {
+    any flow in flows { flow.new_code == code }
   }
 
   Shares { basis, flows }
