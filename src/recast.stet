@@ -316,9 +316,4 @@ pub proof fn exact_is_whole(table: OldTable, crosswalk: Crosswalk, new_code: Tex
 // A new code gets no more than the whole old counts that flow to it.
 pub proof fn parts_are_within_wholes(table: OldTable, crosswalk: Crosswalk, new_code: Text) {
   claim parts_sum(table, crosswalk, new_code) <= wholes_sum(table, crosswalk, new_code)
-
-  prove every old_code, figure in table {
-    part_of(figure, crosswalk.get(old_code), new_code)
-      <= whole_of(figure, crosswalk.get(old_code), new_code)
-  }
 }

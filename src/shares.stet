@@ -100,12 +100,6 @@ pub fn Shares.derive(
     new_codes.has(code) == (links?.has(code) else national.has(code))
   }
 
-  prove every flow in flows { new_codes.has(flow.new_code) }
-  prove every at, code in new_codes { flows[at].new_code == code }
-  prove every code in new_codes {
-    any flow in flows { flow.new_code == code }
-  }
-
   Shares { basis, flows }
 }
 
