@@ -6,8 +6,8 @@ None.
 ## Rules that must always hold
 1. No business is lost or invented: for every region and year, the new counts plus the unassigned
    remainder equal the old total exactly.
-2. Any figure that relies on a split is marked as estimated. With links, a code that has several is a
-   split among all of them, even if its kept records all went one way.
+2. Any figure that relies on a split is marked as estimated. A code with several links and some kept
+   records is a split among all its links, even if those records all went one way.
 3. A missing or withheld figure is never treated as zero.
 4. A region's own shares are used when it has enough records, and the national ones when it hasn't.
    With links, only the records that are kept count.
@@ -37,7 +37,7 @@ None.
   goes in a column of its own.
 - A code that splits in any region is split in all of them, since one year doesn't show that it
   never split there. So all its new codes are estimates in every region, and all of them lose their
-  count when it's missing or withheld.
+  count when it's missing or withheld. With links, it's they that say whether a code splits.
 - If even the national evidence is thin, it's still used, but the figure is an estimate, even if the
   few records all went one way. A code with one link needs no evidence.
 - A figure can be exact while its table has an unassigned amount, though some of that amount may

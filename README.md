@@ -22,6 +22,11 @@ The last two lines are the report, which goes to standard error. To review the s
 
     $ tmp/main shares --dual example/dual.csv
 
+If the revision has an official table of where each old code may go, give it to either command, so
+that a miscoded record can't make a code a split (see [With links](#with-links)):
+
+    $ tmp/main series --dual example/dual.csv --links example/links.csv example/old.csv
+
 Both commands take `--out FILE`, and `--min-records N` (10 by default): fewer than N records of an
 old code are thin evidence. The exit code is 0 if the output was written, even with amounts
 unassigned, 1 for a mistake in a file, 2 for a wrong command line or a file that can't be opened,
@@ -49,80 +54,120 @@ Files are CSV in UTF-8, with a header row. Columns can be in any order, and othe
 
         recast: the dual-coded records have no count column, so each row is one business. Not read: businesses, label
 
+- **Links** have `old_code,new_code`, with a row for each link. A repeated link counts once. Other
+  columns are ignored, even `count` and `year`. The header and the codes are read and refused like
+  those of the dual-coded records.
+
 ## Output
 Each region and year has a row for each new code, and then one for each old code in its table that
-no record could assign. Its `count` and `partial_count` columns add up to the published old counts.
+couldn't be assigned. Its `count` and `partial_count` columns add up to the published old counts.
 
 | `quality` | Meaning |
 |-|-|
 | `exact` | It's the sum of whole old counts. Nobody knows whether an unassigned amount belongs in it too. |
 | `estimated` | Some of it comes from a split, or from thin evidence. |
-| `missing`, `withheld` | An old figure that flows here isn't known, so `count` is blank. What the others gave is in `partial_count`, with `+estimated` if that's an estimate. |
+| `missing`, `withheld` | An old figure that flows here isn't known, or can't be divided among its links, so `count` is blank. What the others gave is in `partial_count`, with `+estimated` if that's an estimate. |
 
 `basis` is the weakest evidence behind the row's number:
 
 | `basis` | The old code |
 |-|-|
+| `linked` | has one link, or has several with no records to choose by and a figure of 0 |
 | `direct` | goes to one new code all over the country |
 | `regional` | is split by the region's own records |
 | `national` | is split by the whole country's records, as the region's are thin |
 | `thin` | follows the whole country's records, though even those are thin |
-| `unassigned` | has no records. The row names it in `unassigned_old_code` |
+| `unassigned` | has no records, or with links, is unassigned as below. The row names it in `unassigned_old_code` |
+
+## With links
+A record whose pair of codes isn't a link is *set aside*. It's still checked for mistakes, but counts
+toward no share and no `--min-records`. The rest are *kept*. Each table has a row for each new code
+in the links, and for no other.
+
+| An old code with | Its count |
+|-|-|
+| one link | all goes there, however few records it has. That's exact, with the basis `linked`. |
+| several links, and kept records | is split among all its links, even if the records all went one way. A link with no records gets an estimated 0. |
+| several links, and no kept records | is unassigned. Each of its links may lack a part, so has a blank count and is marked as missing, or as withheld if the old figure is. But a figure of 0 gives each an exact 0. |
+| no links | is unassigned, whatever its records say, and marks no new code. |
+
+The report of both commands has a line for each old code with records set aside, after any line about
+unread columns. It counts businesses, out of all that the code has:
+
+    recast: old code 52 has records that follow no link. Set aside: 3 of 43
+
+`shares` lists every link of each old code that isn't unassigned, by the kept records. It ends with a
+row for each pair that was set aside, with its businesses in the whole country. A large one may be a
+link that's been left out:
+
+    ,52,10,3,,,set_aside
 
 ## What's proved, and what's tested
-The proofs start from the records and figures that were read, and end at the CSV text of each table.
+The proofs start from the links, records and figures that were read, and end at the CSV text of each
+table.
 
-**The shares,** proved for any records (src/evidence.stet, src/shares.stet):
-- Each record is counted under its own region and codes. An old code has shares just if it has
-  records, and flows to just the new codes that they reach anywhere in the country.
-- No record is counted if it has a name that's recognized as a total, or a code that's recognized as
+**The shares,** proved for any records and links (src/evidence.stet, src/shares.stet):
+- Each record is counted under its own region and codes. With links, it's set aside just if it
+  follows none, and only the kept records decide a share or a basis.
+- Without links, an old code has shares just if it has records, and flows to just the new codes that
+  they reach anywhere in the country. With links, it flows to just those that it's linked to.
+- No record is kept if it has a name that's recognized as a total, or a code that's recognized as
   not known, and no count flows from or to such a code. Recognizing those words is only tested.
 - A split uses the region's own records if they're enough, and otherwise the country's. Its `basis`
   is as the table above says.
-- A new code's part of a count is a whole number, less than one away from its exact share.
+- A new code's part of a count is a whole number, less than one away from its exact share. An old
+  code's only link gets the whole count.
 
 **The figures,** proved for any table and shares (src/recast.stet, src/series.stet):
 - Each table is recast with its own region's shares.
 - A new code gets its part of each published count, and nothing else. If it's `exact`, that's the
   sum of the whole old counts that flow to it.
 - A new code has the marks and the weakest basis of the old figures that flow to it, and no others.
+  A count above 0 whose code has several links and no kept records marks them as missing.
 
 **The rows,** proved of the text in their cells (src/series_rows.stet, src/series_rules.stet):
 - A table has a row for each new code and each unassigned old code, and no others. `count` and
   `partial_count` add up to its published old counts.
+- With links, its new codes are just those in the links, and none shows more businesses than the old
+  codes that are linked to it have.
 - A new code that gets a part of a split, or of a count with thin evidence, is marked as estimated.
 - When a figure is missing, withheld or has no row, each new code that it flows to has a blank
   count. That's marked as withheld if any such figure is, and otherwise as missing. Its
   `partial_count` is blank too, unless a published count flows there.
-- An old figure has an unassigned row just if its code has no shares. The row shows its number, or
-  a blank and its mark.
+- When a code has several links and no kept records, each of them has a blank count, unless its
+  figure is 0.
+- An old figure has an unassigned row just if its code has no kept records, and doesn't have exactly
+  one link. The row shows its number, or a blank and its mark.
 - The CSV text reads back as those cells, whatever the names hold (src/csv_text.stet).
 
 **Also proved:**
 - An old table's cell is only read as a count if it spells that number, so no blank or mark becomes
   a zero.
-- The report has a line for each old code of the tables that has no records, with the sum of its
+- The report has a line for each old code of the tables that's unassigned, with the sum of its
   published counts over all regions and years. It says so if any of its rows is missing or withheld.
 - No file is written but the output, and `--out` only once the system has said that it isn't an
   input. Another program could still move a file between that check and the save. Standard output
   isn't checked, so don't redirect it to an input.
 
 **Only tested:**
-- Reading the files into records and tables, and passing on the options.
-- Which words are refused in the dual-coded records, in any case and with any spaces, and that they
-  stop the run with a message.
+- Reading the files into links, records and tables, and passing on the options.
+- Which words are refused in the dual-coded records and the links, in any case and with any spaces,
+  and that they stop the run with a message.
 - That the header names the right columns, and that each table's text reaches the output once and
   in order.
-- Which parts of a split are rounded up.
-- Printing the report, and its lines about unread columns, regions with no records and figures with
-  no row.
+- Which parts of a split are rounded up, and so that the whole series is the same without the records
+  that are set aside.
+- Printing the report, the reason that it gives for an unassigned code, and its lines about unread
+  columns, records that were set aside, regions with no records and figures with no row.
 - The rows that `shares` lists.
 - That a run which fails leaves the output file as it was.
 
-The series, the report and the list of shares are compared with plain models on generated files.
+The series, the report and the list of shares are compared with plain models on generated files,
+with links and without.
 
 **Checked at run time:** overflow, and that a split has records to go by. The proofs about results
 cover the runs that finish, and don't rule out a panic. Totals that are too large are refused as
 they're read.
 
 The inputs are held in memory. 10 million old figures and 3 million records took 9 seconds and 1 GB.
+With links, they took no more.
