@@ -1,14 +1,23 @@
 # Notes
 
 ## Open questions
-None.
+The ticket for `--country` leaves these open. Each has the answer that the program gives today.
+
+- **What is the country's count where a region's is blank?** It's blank too, by rule 3, and marked as
+  missing or withheld. What the regions do show, in `count` or `partial_count`, is added up in its
+  `partial_count`. The same goes for an unassigned code that some region's table has no row for.
+- **What if a region has tables for some years, but none for this one?** Its figures are missing, so
+  all the country's counts for that year are blank. The files can't show that a region didn't exist
+  yet, or had been merged. If so, write in its zeros.
+- **Is a region that's only in the dual-coded records part of the country?** No. The country is the
+  regions that the old tables name, so a run on some of them adds up just those.
 
 ## Rules that must always hold
 1. No business is lost or invented: for every region and year, the new counts plus the unassigned
    remainder equal the old total exactly.
 2. Any figure that relies on a split is marked as estimated. A code with several links and some kept
    records is a split among all its links, even if those records all went one way.
-3. A missing or withheld figure is never treated as zero.
+3. A missing or withheld figure is never treated as zero, in a region's rows or in the country's.
 4. A region's own shares are used when it has enough records, and the national ones when it hasn't.
    With links, only the records that are kept count.
 5. Each part of a split is a whole number, less than one business away from its exact share.
@@ -27,6 +36,9 @@ None.
 12. An old code with several links and no kept records is never split by a guess. Unless its figure is
     0, each new code that it's linked to has a blank count.
 13. With links, each table has a row for each new code in the links, and for no other new code.
+14. In each year, the country's rows hold just as many businesses as the regions' rows do together.
+    They're added up from those rows, and nothing is split or rounded again.
+15. The regions' rows and the report are the same with `--country` as without it.
 
 ## Other rules
 - Evidence is thin below 10 dual-coded records of one old code. `--min-records` changes that.
@@ -55,8 +67,8 @@ None.
 - Regions and codes are compared as text, without the spaces around them: 01.1, 1.1 and 1.10 are
   three codes. Column names and the marks for missing and withheld can be in either case.
 - A year is a whole number. A region's year that has no rows at all has none in the output.
-- The output is sorted by region, year and code. Names are written as they came, with nothing added
-  to stop a spreadsheet from converting them.
+- The output is sorted by region, year and code, but the country comes last. Names are written as they
+  came, with nothing added to stop a spreadsheet from converting them.
 - The first mistake in a file stops the run before anything is written. These are mistakes:
   - a blank region or code, or a figure that's given twice
   - two columns with the same name, if it's one that's read
@@ -66,6 +78,10 @@ None.
   - dual-coded records whose `year` column, if they have one, holds more than one year
   - a table's counts, or all the records, kept or set aside, adding up to more than 2^63 - 1
 - The links are read first, then the dual-coded records, and then the old tables.
+- A blank name for the country is refused before any file is read. A region with its name, and then
+  a year whose counts are too large to add up, are refused once all the files have been read.
+- Only the old tables' regions are compared with the country's name. A region of totals under any
+  other name is added in like the rest.
 - A file of links that has only its header leaves every old code unassigned.
 - A dual-coded row with a count of 0 is no evidence of a flow. If it follows no link, it isn't
   reported or listed as set aside.
