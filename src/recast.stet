@@ -6,7 +6,7 @@ import ./shares { Basis, Shares }
 // A figure for each old code. The sum of its published counts has to fit in an Int.
 pub type OldTable = Map<Text, Figure>
 
-// What a new code has received from its old codes.
+// What a new code has received from its old codes, or what's left unassigned of an old code.
 pub type Cell {
   pub readonly known: Count? = none,  // The sum of the parts from published counts, if it has any.
   pub readonly basis: Basis = :linked,  // The weakest basis of those parts.
@@ -15,8 +15,16 @@ pub type Cell {
   claim @known is not none or @basis is :linked
 
 pub data NewTable {
-  cells: Map<Text, Cell>,         // By new code.
-  unassigned: Map<Text, Figure>,  // By old code.
+  cells: Map<Text, Cell>,       // By new code.
+  unassigned: Map<Text, Cell>,  // By old code.
+}
+
+// An old figure that's left as it is.
+pub fn Cell.of(figure: Figure) -> Cell {
+  match figure {
+    :published(count) => Cell { known: count }
+    :unknown(gap) => Cell { gap }
+  }
 }
 
 // The new code's figure, which nobody knows if any part of it is unknown.
@@ -188,7 +196,7 @@ fn distribute(edit cells: Map<Text, Cell>, figure: Figure, shares: Shares) {
 
 pub fn recast(table: OldTable, crosswalk: Crosswalk) -> NewTable {
   // No business is lost or invented.
-  claim known_sum(result.cells) + published_sum(result.unassigned) == published_sum(table)
+  claim known_sum(result.cells) + known_sum(result.unassigned) == published_sum(table)
 
   // A new code gets its part of each published count, and nothing else.
   claim every new_code: Text {
@@ -229,13 +237,13 @@ pub fn recast(table: OldTable, crosswalk: Crosswalk) -> NewTable {
   // unchanged.
   claim every old_code: Text {
     result.unassigned.get(old_code)
-      == if is_assigned(crosswalk, old_code) { none } else { table.get(old_code) }
+      == if is_assigned(crosswalk, old_code) { none } else { table.get(old_code).map(Cell.of) }
   }
 
-  var cells = Map<Text, Cell>(), unassigned = Map<Text, Figure>()
+  var cells = Map<Text, Cell>(), unassigned = Map<Text, Cell>()
   for old_code, figure in table {
     invariant known_sum(cells)
-        + published_sum(unassigned)
+        + known_sum(unassigned)
         + _rest.entry_list().sum(entry => published(entry.value))
       == published_sum(table)
     invariant every new_code: Text {
@@ -246,7 +254,11 @@ pub fn recast(table: OldTable, crosswalk: Crosswalk) -> NewTable {
 
     invariant every code: Text {
       unassigned.get(code)
-        == if is_assigned(crosswalk, code) or _rest.has(code) { none } else { table.get(code) }
+        == if is_assigned(crosswalk, code) or _rest.has(code) {
+          none
+        } else {
+          table.get(code).map(Cell.of)
+        }
     }
 
     invariant every new_code: Text {
@@ -262,9 +274,9 @@ pub fn recast(table: OldTable, crosswalk: Crosswalk) -> NewTable {
 
     if crosswalk.get(old_code) is some(shares) {
       distribute(edit cells, figure, shares)
-      if shares.is_undecided() { unassigned[old_code] = figure }
+      if shares.is_undecided() { unassigned[old_code] = Cell.of(figure) }
     } else {
-      unassigned[old_code] = figure
+      unassigned[old_code] = Cell.of(figure)
     }
   }
 

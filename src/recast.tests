@@ -42,8 +42,12 @@ test "withheld outranks missing, in either order" {
 }
 
 test "an old code with no records is unassigned" (figure: Figure) {
-  expect recast_sample([("D", figure)]).unassigned == Map.of_pairs([("D", figure)])
+  expect recast_sample([("D", figure)]).unassigned == Map.of_pairs([("D", Cell.of(figure))])
 }
+
+expect Cell.of(:published(4)) == Cell { known: 4 }
+expect Cell.of(:unknown(:missing)) == Cell { gap: :missing }
+expect Cell.of(:unknown(:withheld)) == Cell { gap: :withheld }
 
 // Old code A has 5 businesses and one link, to 1. B is linked to 1 and 2, and has no records.
 fn recast_undecided(figure: Figure) -> NewTable {
@@ -61,12 +65,12 @@ test "an undecided code is unassigned, and leaves no count at any of its links" 
   result = recast_undecided(figure)
   expect result.cells["1"] == Cell { known: 5, basis: :linked, gap }
   expect result.cells["2"] == Cell { gap }
-  expect result.unassigned == Map.of_pairs([("B", figure)])
+  expect result.unassigned == Map.of_pairs([("B", Cell.of(figure))])
 }
 
 test "an undecided code's 0 gives each link an exact 0, and is still unassigned" {
   result = recast_undecided(:published(0))
   expect result.cells["1"] == Cell { known: 5, basis: :linked }
   expect result.cells["2"] == Cell { known: 0, basis: :linked }
-  expect result.unassigned == Map.of_pairs([("B", Figure.published(0))])
+  expect result.unassigned == Map.of_pairs([("B", Cell { known: 0 })])
 }

@@ -3,7 +3,7 @@
 // that's spelled differently from one kind of file to another.
 import ./evidence { Crosswalk, Evidence }
 import ./figures { Figure }
-import ./recast { OldTable }
+import ./recast { Cell, OldTable }
 
 // One old code's unassigned figures, over all regions and years.
 type Unassigned {
@@ -32,6 +32,14 @@ pub spec fn measure_of(figure: Figure?, measure: Measure) -> Int {
   }
 }
 
+spec fn measure_in(cell: Cell?, measure: Measure) -> Int {
+  match measure {
+    :businesses => cell?.known else 0
+    :published_figures => if cell?.known is none { 0 } else { 1 }
+    :unknown_figures => if cell?.gap is none { 0 } else { 1 }
+  }
+}
+
 pub spec fn Report.noted(self, old_code: Text, measure: Measure) -> Int {
   total = @unassigned.get(old_code) else return 0
   match measure {
@@ -55,32 +63,31 @@ pub fn Report.note_unread_columns(edit self, take headings: List<Text>) {
 }
 
 // Call this once for each table, even if it has nothing unassigned.
-pub fn Report.note_unassigned(edit self, figures: Map<Text, Figure>) {
+pub fn Report.note_unassigned(edit self, cells: Map<Text, Cell>) {
   claim every code: Text {
     every measure: Measure {
       @noted(code, measure)
-        == (old self).noted(code, measure) + measure_of(figures.get(code), measure)
+        == (old self).noted(code, measure) + measure_in(cells.get(code), measure)
     }
   }
 
   @tables += 1
-  for old_code, figure in figures {
+  for old_code, cell in cells {
     invariant every code: Text {
       every measure: Measure {
         @noted(code, measure)
           == (old self).noted(code, measure)
-            + if _rest.has(code) { 0 } else { measure_of(figures.get(code), measure) }
+            + if _rest.has(code) { 0 } else { measure_in(cells.get(code), measure) }
       }
     }
 
     edit total = @unassigned.get_or_insert(old_code, Unassigned {})
-    match figure {
-      :published(count) => {
-        total.businesses += i128(count)
-        total.published += 1
-      }
-      :unknown(_) => total.unknown += 1
+    if cell.known is some(count) {
+      total.businesses += i128(count)
+      total.published += 1
     }
+
+    if cell.gap is not none { total.unknown += 1 }
   }
 }
 

@@ -52,13 +52,24 @@ fn number_or_blank(count: Count?) -> Text {
   if count is some(number) { "{number}" } else { "" }
 }
 
-spec fn shows_cell(row: Row, new_code: Text, cell: Cell) -> Bool {
-  row[new_code_column] == new_code
-    and shows_number(row[count_column], cell.count())
+spec fn shows_amount(row: Row, cell: Cell) -> Bool {
+  shows_number(row[count_column], cell.count())
     and row[quality_column] == quality(cell)
     and shows_number(row[partial_column], cell.partial())
+}
+
+spec fn shows_cell(row: Row, new_code: Text, cell: Cell) -> Bool {
+  row[new_code_column] == new_code
+    and shows_amount(row, cell)
     and row[basis_column] == (if cell.known is none { "" } else { cell.basis.name })
     and row[old_code_column] == ""
+}
+
+spec fn shows_remainder(row: Row, old_code: Text, cell: Cell) -> Bool {
+  row[new_code_column] == ""
+    and shows_amount(row, cell)
+    and row[basis_column] == "unassigned"
+    and row[old_code_column] == old_code
 }
 
 spec fn shows_unassigned(row: Row, old_code: Text, figure: Figure) -> Bool {
@@ -94,14 +105,14 @@ pub fn table_rows(region: Str, year: Int, table: NewTable) -> List<Row> {
   claim result.size == cells.size + unassigned.size
   claim every at, entry in cells { shows_cell(result[at], entry.key, entry.value) }
   claim every at, entry in unassigned {
-    shows_unassigned(result[cells.size + at], entry.key, entry.value)
+    shows_remainder(result[cells.size + at], entry.key, entry.value)
   }
 
   claim every row in result {
     row[region_column] == region and parsed_int(row[year_column]) == year
   }
 
-  claim result.sum(businesses_in) == known_sum(table.cells) + published_sum(table.unassigned)
+  claim result.sum(businesses_in) == known_sum(table.cells) + known_sum(table.unassigned)
 
   year_cell = "{year}"
   var rows = List<Row>()
@@ -118,14 +129,12 @@ pub fn table_rows(region: Str, year: Int, table: NewTable) -> List<Row> {
 
   for at, entry in by_code(table.unassigned) {
     invariant rows.sum(businesses_in)
-      == known_sum(table.cells) + unassigned[..at].sum(done => published(done.value))
+      == known_sum(table.cells) + unassigned[..at].sum(done => done.value.known else 0)
 
-    (count, mark): (Text, Text) = match entry.value {
-      :published(number) => ("{number}", "exact")
-      :unknown(gap) => ("", gap.name)
-    }
-
-    rows.push([region, year_cell, "", count, mark, "", "unassigned", entry.key])
+    cell = entry.value
+    count = number_or_blank(cell.count())
+    partial = number_or_blank(cell.partial())
+    rows.push([region, year_cell, "", count, quality(cell), partial, "unassigned", entry.key])
   }
 
   rows

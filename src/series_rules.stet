@@ -18,7 +18,7 @@ proof fn rows_by_code(region: Str, year: Int, table: NewTable) {
     every row in rows {
       if row[basis_column] == "unassigned" {
         code = row[old_code_column]
-        table.unassigned.get(code) is some(figure) and shows_unassigned(row, code, figure)
+        table.unassigned.get(code) is some(cell) and shows_remainder(row, code, cell)
       } else {
         code = row[new_code_column]
         table.cells.get(code) is some(cell) and shows_cell(row, code, cell)
