@@ -50,8 +50,23 @@ fn Cell.add_part(edit self, part: Count, basis: Basis) {
 }
 
 // A cell that has both kinds of gap is marked as withheld.
-fn Cell.add_gap(edit self, gap: Gap) {
+pub fn Cell.add_gap(edit self, gap: Gap) {
   if @gap != :withheld { @gap = gap }
+}
+
+fn Cell.add(edit self, other: Cell) {
+  if other.known is some(part) { @add_part(part, other.basis) }
+  if other.gap is some(gap) { @add_gap(gap) }
+}
+
+fn add_cells(edit sums: Map<Text, Cell>, cells: Map<Text, Cell>) {
+  for code, cell in cells { sums.get_or_insert(code, Cell {}).add(cell) }
+}
+
+// Adds another table's amounts and marks to this one's, code by code.
+pub fn NewTable.add(edit self, other: NewTable) {
+  add_cells(edit @cells, other.cells)
+  add_cells(edit @unassigned, other.unassigned)
 }
 
 pub spec fn known_sum(cells: Map<Text, Cell>) -> Int {
