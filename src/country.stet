@@ -4,7 +4,29 @@ import ./recast { Cell, NewTable }
 
 pub type Country { pub readonly name: Text, sums: Map<Int, NewTable> = Map() }
 
-pub fn Country.new(name: Str) -> Country { Country { name } }
+pub type Refusal = name_is_a_region | too_many_in(year: Int)
+
+fn totals_by_year(tables: OldTables) -> Map<Int, i128> {
+  var totals = Map<Int, i128>()
+  for _, years in tables.by_region {
+    for year, table in years { totals.get_or_insert(year, 0) += i128(table.total) }
+  }
+
+  totals
+}
+
+// Fails unless these tables can be added up under this name. No sum of a year's counts can overflow
+// as long as its total doesn't.
+pub fn Country.new(name: Str, tables: OldTables) -> Country {
+  if tables.by_region.has(name) { fail Refusal.name_is_a_region }
+
+  totals = totals_by_year(tables)
+  for year in totals.keys().sorted() {
+    if totals[year] > Int.max_value() { fail Refusal.too_many_in(year) }
+  }
+
+  Country { name }
+}
 
 // Call this once for each table of each region.
 pub fn Country.add(edit self, year: Int, table: NewTable) {

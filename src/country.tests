@@ -1,13 +1,19 @@
 import ./evidence { Evidence }
 import ./recast { recast }
 
+fn old_tables(rows: Str) -> OldTables {
+  var tables = OldTables.new()
+  tables.add_file("region,year,old_code,count\n{rows}")
+  tables
+}
+
 // Old code A goes to new code 1, and B splits 3:1 between 2 and 3. Only North has records.
 fn country_table(rows: Str, year: Int = 1990) -> NewTable {
-  var evidence = Evidence.new(), tables = OldTables.new(), country = Country.new("All")
+  tables = old_tables(rows)
+  var evidence = Evidence.new(), country = Country.new("All", tables)
   evidence.add("North", "A", "1", 4)
   evidence.add("North", "B", "2", 3)
   evidence.add("North", "B", "3", 1)
-  tables.add_file("region,year,old_code,count\n{rows}")
   for region, years in tables.by_region {
     for its_year, table in years {
       country.add(its_year, recast(table.figures, evidence.crosswalk(region, 4)))
@@ -59,4 +65,20 @@ test "a region that has no table for a year is missing from just that year" {
   expect shown(country_table(rows, 1990).unassigned["Z"]) == ",4,missing"
   expect shown(country_table(rows, 1991).cells["1"]) == "8,,"
   expect country_table(rows, 1991).unassigned.is_empty()
+}
+
+test "the country can't have the name of a region, even one with no published count" {
+  tables = old_tables("North,1990,A,5\nSouth,1991,A,x\n")
+  expect Country.new(each("North", "South"), tables) fails :name_is_a_region
+  expect Country.new("north", tables).name == "north"
+}
+
+test "each year's total has to fit, but not that of all the years" {
+  most = Int.max_value()
+  rows = "North,1991,A,{most - 1}\nSouth,1991,A,1\nNorth,1990,A,{most}\n"
+  expect shown(country_table(rows, 1991).cells["1"]) == "{most},,"
+
+  // Another code's count is part of the total, even if it's unassigned.
+  expect country_table(rows + "West,1991,Z,1\n") fails :too_many_in(1991)
+  expect country_table(rows + "West,1991,Z,1\nWest,1990,A,{most}\n") fails :too_many_in(1990)
 }

@@ -5,7 +5,8 @@ import ./sheet { Sheet }
 
 pub type YearTable {
   pub readonly figures: OldTable = Map(),
-  total: Count = 0,  // No sum of the table's counts can overflow as long as this doesn't.
+  // No sum of the table's counts can overflow as long as this doesn't.
+  pub readonly total: Count = 0,
 }
 
 pub type OldTables { pub readonly by_region: Map<Text, Map<Int, YearTable>> = Map() }
