@@ -115,7 +115,7 @@ fn run_series(table_files: [cli.File], options: Options) {
   tables = load_tables(table_files)
   io.save_or_print(
     options.out?.path(),
-    add => write_series(tables, evidence, options.min_records, edit report, add),
+    add => write_series(tables, evidence, options.min_records, none, edit report, add),
   ) catch e {
     fail Failure.cannot_write("{e}")
   }

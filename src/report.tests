@@ -16,7 +16,7 @@ fn report_lines(
   var tables = OldTables.new(), report = Report.new()
   tables.add_file(table_text(rows))
   evidence = read_evidence(dual_text(records), edit report, loaded(links))
-  write_series(tables, evidence, threshold, edit report, _ => {})
+  write_series(tables, evidence, threshold, none, edit report, _ => {})
   report.lines(evidence)
 }
 

@@ -1,4 +1,5 @@
-// Writes the recast series as CSV, sorted by region, year and code.
+// Writes the recast series as CSV, sorted by region, year and code, and then the country's tables.
+import ./country { Country }
 import ./csv_text { csv_text }
 import ./evidence { Evidence }
 import ./old_tables { OldTables, YearTable }
@@ -44,6 +45,7 @@ fn write_region<E>(
   evidence: Evidence,
   min_records: MinRecords,
   edit report: Report,
+  edit country: Country?,
   add: fn([u8]) fails E,
 ) {
   claim if succeeds {
@@ -70,16 +72,17 @@ fn write_region<E>(
     new_table = recast(old_table, crosswalk)
     report.note_absent_rows(region, year, old_table, crosswalk)
     report.note_unassigned(new_table.unassigned)
+    if edit country is some(whole) { whole.add(year, new_table) }
     add(csv_text(table_rows(region, year, new_table)))
   }
 }
 
-// Passes the output to `add` a table at a time, so that it needn't all be in memory.
-pub fn write_series<E>(
+fn write_regions<E>(
   tables: OldTables,
   evidence: Evidence,
   min_records: MinRecords,
   edit report: Report,
+  edit country: Country?,
   add: fn([u8]) fails E,
 ) {
   // Rows are only made from a region's own table for that year, and that region's own shares.
@@ -98,7 +101,6 @@ pub fn write_series<E>(
     )
   }
 
-  add(header)
   regions = tables.by_region.keys().sorted()
   for at, region in regions {
     invariant has_noted(
@@ -108,6 +110,37 @@ pub fn write_series<E>(
       (code, measure) => in_regions(tables, regions[..at], code, measure),
     )
 
-    write_region(region, tables.by_region[region], evidence, min_records, edit report, add)
+    years = tables.by_region[region]
+    write_region(region, years, evidence, min_records, edit report, edit country, add)
   }
+}
+
+fn write_country<E>(country: Country, tables: OldTables, add: fn([u8]) fails E) {
+  for year in country.years() {
+    add(csv_text(table_rows(country.name, year, country.table(year, tables))))
+  }
+}
+
+// Passes the output to `add` a table at a time, so that it needn't all be in memory.
+pub fn write_series<E>(
+  tables: OldTables,
+  evidence: Evidence,
+  min_records: MinRecords,
+  take country: Country?,
+  edit report: Report,
+  add: fn([u8]) fails E,
+) {
+  // The report has the regions' unassigned figures, and nothing from the country.
+  claim if succeeds {
+    has_noted(
+      old report,
+      report,
+      evidence,
+      (code, measure) => in_regions(tables, tables.by_region.keys(), code, measure),
+    )
+  }
+
+  add(header)
+  write_regions(tables, evidence, min_records, edit report, edit country, add)
+  if country is some(whole) { write_country(whole, tables, add) }
 }

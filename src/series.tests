@@ -7,12 +7,30 @@ import ./samples {
   loaded, table_text, targets, without_repeats,
 }
 
-fn run(dual: Str, old_rows: Str, min_records: MinRecords, links: List<Link>? = none) -> Text {
+data Written { series: Text, report: List<Text> }
+
+fn run_all(
+  dual: Str,
+  old_rows: Str,
+  min_records: MinRecords,
+  links: List<Link>?,
+  has_country: Bool,
+) -> Written {
   var tables = OldTables.new(), report = Report.new(), output = List<u8>()
   tables.add_file(old_rows)
   evidence = read_evidence(dual, edit report, loaded(links))
-  write_series(tables, evidence, min_records, edit report, bytes => output.extend(bytes))
-  output.into_text() else panic("the output is text")
+  var country: Country? = none
+  if has_country {
+    country = Country.new("all", tables) catch _ { panic("the tables are small") }
+  }
+
+  write_series(tables, evidence, min_records, country, edit report, bytes => output.extend(bytes))
+  series = output.into_text() else panic("the output is text")
+  Written { series, report: report.lines(evidence) }
+}
+
+fn run(dual: Str, old_rows: Str, min_records: MinRecords, links: List<Link>? = none) -> Text {
+  run_all(dual, old_rows, min_records, links, has_country: false).series
 }
 
 // Hands out businesses one at a time after rounding down, each to the part that's owed the most.
@@ -148,6 +166,10 @@ test "records that are set aside never change the series" (
     == run(dual_text(kept(records, links)), old_rows, threshold, links)
 }
 
+fn businesses(rows: [List<Text>]) -> Int {
+  rows.sum(cells => (cells[3].to_int() else 0) + (cells[5].to_int() else 0))
+}
+
 test "each table's written numbers add up to its old total" (
   records: List<Record>,
   drawn_links: List<Link>,
@@ -161,7 +183,7 @@ test "each table's written numbers add up to its old total" (
     for year in 1990..=1991 {
       written = output.filter(cells => cells[0] == region.name and cells[1] == "{year}")
       given = rows.filter(row => row.region == region and row.year == year)
-      expect written.sum(cells => (cells[3].to_int() else 0) + (cells[5].to_int() else 0))
+      expect businesses(written)
         == given.sum(row => if row.entry is :number(count) { Int(count) } else { 0 })
     }
   }
@@ -186,6 +208,101 @@ test "no count depends on a figure that isn't known" (
   later = run(dual_text(records), table_text(without_repeats(revealed)), threshold, links).lines()
   for cells in csv.rows(run(dual_text(records), table_text(rows), threshold, links), ',') {
     if not cells[3].is_empty() { expect later.has(cells.join(",")) }
+  }
+}
+
+// Adds up the rows that the regions have for one code and year, as a spreadsheet would. Returns the
+// cells from count to basis.
+fn model_sum(rows: [List<Text>], regions: Int) -> Text {
+  numbers = rows.filter_map(cells => cells[3].to_int() else cells[5].to_int())
+  total = if numbers.is_empty() { "" } else { "{numbers.sum()}" }
+  weakest_first: List<Text> = ["unassigned", "thin", "national", "regional", "direct", "linked"]
+  basis = weakest_first.first_where(name => rows.any(cells => cells[6] == name)) else ""
+  is_estimate = rows.any(cells => cells[4].ends_with("estimated"))
+  if rows.count(cells => not cells[3].is_empty()) == regions {
+    return "{total},{if is_estimate { "estimated" } else { "exact" }},,{basis}"
+  }
+
+  gap = if rows.any(cells => cells[4].starts_with("withheld")) { "withheld" } else { "missing" }
+  ",{gap}{if is_estimate { "+estimated" } else { "" }},{total},{basis}"
+}
+
+fn model_country(series: Str, old_rows: [Row]) -> Text {
+  regions = Set.of(old_rows.map(row => row.region)).size
+  var text = ""
+  for year in 1990..=1991 {
+    in_year = csv.rows(series, ',').filter(cells => cells[1] == "{year}")
+    for code in NewCode.all {
+      rows = in_year.filter(cells => cells[2] == code.name)
+      if not rows.is_empty() {
+        text.add("all,{year},{code.name},{model_sum(rows, regions)},\n")
+      }
+    }
+
+    for code in OldCode.all {
+      rows = in_year.filter(cells => cells[7] == code.name)
+      if not rows.is_empty() {
+        text.add("all,{year},,{model_sum(rows, regions)},{code.name}\n")
+      }
+    }
+  }
+
+  text
+}
+
+test "the country adds its tables to the series, as in the model, and nothing to the report" (
+  records: List<Record>,
+  drawn_links: List<Link>,
+  drawn: List<Row>,
+  threshold: Threshold,
+) {
+  links = each(none, some(drawn_links))
+  rows = without_repeats(drawn)
+  plain = run_all(dual_text(records), table_text(rows), threshold, links, has_country: false)
+  expect run_all(dual_text(records), table_text(rows), threshold, links, has_country: true)
+    == Written { ..plain, series: plain.series + model_country(plain.series, rows) }
+}
+
+test "each year, the country holds as many businesses as the regions do" (
+  records: List<Record>,
+  drawn_links: List<Link>,
+  drawn: List<Row>,
+  threshold: Threshold,
+) {
+  links = each(none, some(drawn_links))
+  old_rows = table_text(without_repeats(drawn))
+  series = run_all(dual_text(records), old_rows, threshold, links, has_country: true).series
+  for year in 1990..=1991 {
+    rows = csv.rows(series, ',').filter(cells => cells[1] == "{year}")
+    expect businesses(rows.filter(cells => cells[0] == "all"))
+      == businesses(rows.filter(cells => cells[0] != "all"))
+  }
+}
+
+test "no count of the country's depends on a figure or a table that isn't known" (
+  records: List<Record>,
+  drawn_links: List<Link>,
+  drawn: List<Row>,
+  threshold: Threshold,
+  hidden: u16,
+) {
+  links = each(none, some(drawn_links))
+  rows = without_repeats(drawn)
+  var revealed = List<Row>()
+  for row in rows {
+    for code in OldCode.all {
+      for year in [1990, 1991] {
+        revealed.push(Row { ..row, year, code, entry: :number(hidden) })
+      }
+    }
+  }
+
+  revealed.append(rows.filter(row => row.entry is :number(_)))
+  dual = dual_text(records)
+  now = run_all(dual, table_text(rows), threshold, links, has_country: true)
+  later = run_all(dual, table_text(without_repeats(revealed)), threshold, links, has_country: true)
+  for cells in csv.rows(now.series, ',') {
+    if not cells[3].is_empty() { expect later.series.lines().has(cells.join(",")) }
   }
 }
 
