@@ -2,6 +2,8 @@
 import cli
 import io
 import system
+import unicode
+import ./country { Country }
 import ./dual_file { read_evidence }
 import ./evidence { Evidence, Links }
 import ./links_file { read_links }
@@ -15,7 +17,7 @@ import ./sheet { Mistake }
 // Recasts business counts into a revised industry classification.
 type Command =
   // recast old tables, with columns region,year,old_code,count
-  | series(tables: TableFiles, Options)
+  | series(tables: TableFiles, Options, SeriesOptions)
   // list the shares that flow from each old code to the new ones
   | shares(Options)
 
@@ -28,7 +30,14 @@ data Options {
   out: cli.File?,                // write here, and not to standard output
 }
 
+data SeriesOptions {
+  country: CountryName?,  // end with the sum of all the regions, under this name
+}
+
+type CountryName = Text where not unicode.trim(it).is_empty(), "can't be blank"
+
 Command is cli.Cli
+SeriesOptions is cli.Cli { country as "--country NAME" }
 Options is cli.Cli { dual as "-d --dual", out as "-o --out" }
 
 fn Options.inputs(self) -> List<cli.File> {
@@ -83,6 +92,16 @@ fn load_tables(files: [cli.File]) -> OldTables {
   tables
 }
 
+fn start_country(given: CountryName?, tables: OldTables) -> Country? {
+  name = unicode.trim(try given)
+  Country.new(name, tables) catch refusal {
+    fail Failure.bad_input(match refusal {
+      :name_is_a_region => "the old tables have a region called {name}, so it can't be the country"
+      :too_many_in(year) => "the regions' counts in {year} add up to more than {Int.max_value()}"
+    })
+  }
+}
+
 fn refuse_to_overwrite(inputs: [cli.File], out: cli.File?) {
   claim if succeeds {
     every input in inputs { is_spared(input, out?.path()) }
@@ -104,7 +123,7 @@ fn print_report(report: Report, evidence: Evidence) {
   for line in report.lines(evidence) { Log.line("recast: {system.unquoted_line(line)}") }
 }
 
-fn run_series(table_files: [cli.File], options: Options) {
+fn run_series(table_files: [cli.File], options: Options, country_name: CountryName?) {
   claim before io.save_or_print(out, _) {
     are_spared(options, out) and every file in table_files { is_spared(file, out) }
   }
@@ -113,9 +132,10 @@ fn run_series(table_files: [cli.File], options: Options) {
   var report = Report.new()
   evidence = load_evidence(options, edit report)
   tables = load_tables(table_files)
+  country = start_country(country_name, tables)
   io.save_or_print(
     options.out?.path(),
-    add => write_series(tables, evidence, options.min_records, none, edit report, add),
+    add => write_series(tables, evidence, options.min_records, country, edit report, add),
   ) catch e {
     fail Failure.cannot_write("{e}")
   }
@@ -147,7 +167,8 @@ fn main() -> u8 {
   command = cli.read<Command>("recast", reject_repeats: true) catch e { return cli.report(e) }
   {
     match command {
-      :series(tables, options) => run_series(tables, options)
+      :series(tables, options, series_options) =>
+        run_series(tables, options, series_options.country)
       :shares(options) => run_shares(options)
     }
   } catch failure {

@@ -625,3 +625,203 @@ test "an undecided code that no table has is missing, and the report counts that
     }
   })
 }
+
+const series_with_country = "series --dual dual --country Country old"
+
+fn write_north_and_south() {
+  write_records("North,15,10,12\nNorth,52,47,9\nNorth,52,95,3\nSouth,52,47,1\nSouth,52,95,3\n")
+  write_figures("North,1990,15,20\nNorth,1990,52,12\nSouth,1990,15,7\nSouth,1990,52,16\n")
+}
+
+test "the country follows the regions, printed or saved" with scenarios {
+  expected = header + """
+    North,1990,10,20,exact,,direct,
+    North,1990,47,9,estimated,,regional,
+    North,1990,95,3,estimated,,regional,
+    South,1990,10,7,exact,,direct,
+    South,1990,47,10,estimated,,national,
+    South,1990,95,6,estimated,,national,
+    Country,1990,10,27,exact,,direct,
+    Country,1990,47,19,estimated,,national,
+    Country,1990,95,9,estimated,,national,
+
+    """
+
+  with_tool(() => {
+    write_north_and_south()
+    expect run_command(series_with_country) == CommandResult { stdout: expected }
+    expect run_command("{series_with_country} --out new") == CommandResult {}
+    expect read_file("new") == expected
+  })
+}
+
+test "the country's counts aren't split or rounded again" with scenarios {
+  with_tool(() => {
+    write_records("A,52,47,11\nA,52,95,9\n")
+    write_figures("A,2000,52,1\nB,2000,52,1\nC,2000,52,1\n")
+    expect run_command("series --dual dual --country Total old") == CommandResult {
+      stdout: header + """
+        A,2000,47,1,estimated,,regional,
+        A,2000,95,0,estimated,,regional,
+        B,2000,47,1,estimated,,national,
+        B,2000,95,0,estimated,,national,
+        C,2000,47,1,estimated,,national,
+        C,2000,95,0,estimated,,national,
+        Total,2000,47,3,estimated,,national,
+        Total,2000,95,0,estimated,,national,
+
+        """,
+      stderr: """
+        recast: region B has no dual-coded records, so it gets the national shares
+        recast: region C has no dual-coded records, so it gets the national shares
+
+        """,
+    }
+  })
+}
+
+const south_has_no_records =
+  "recast: region South has no dual-coded records, so it gets the national shares\n"
+
+test "the country's years are in order, and its name is trimmed and quoted" with scenarios {
+  with_tool(() => {
+    write_records("North,15,10,3\n")
+    write_figures("South,1991,15,4\nNorth,1991,15,0\n")
+    write_file("older", "region,year,old_code,count\nNorth,1990,15,5\nSouth,1990,15,6\n")
+    expect run_command("series --dual dual --min-records 3 --country ' Isles, The ' old older")
+      == CommandResult {
+        stdout: header + """
+          North,1990,10,5,exact,,direct,
+          North,1991,10,0,exact,,direct,
+          South,1990,10,6,exact,,direct,
+          South,1991,10,4,exact,,direct,
+          "Isles, The",1990,10,11,exact,,direct,
+          "Isles, The",1991,10,4,exact,,direct,
+
+          """,
+        stderr: south_has_no_records,
+      }
+  })
+}
+
+test "with links, the country has a row for each new code and each unassigned one" with scenarios {
+  with_tool(() => {
+    write_records("North,52,47,3\nNorth,52,95,1\nNorth,52,10,2\n")
+    write_links("15,10\n52,47\n52,95\n")
+    write_figures("""
+      North,1990,15,20
+      North,1990,52,8
+      North,1990,99,4
+      North,1990,100,1
+      South,1990,15,7
+      South,1990,52,4
+      South,1990,99,2
+      South,1990,100,0
+
+      """)
+
+    expect run_command("{series_with_links} --country north") == CommandResult {
+      stdout: header + """
+        North,1990,10,20,exact,,linked,
+        North,1990,47,6,estimated,,thin,
+        North,1990,95,2,estimated,,thin,
+        North,1990,,1,exact,,unassigned,100
+        North,1990,,4,exact,,unassigned,99
+        South,1990,10,7,exact,,linked,
+        South,1990,47,3,estimated,,thin,
+        South,1990,95,1,estimated,,thin,
+        South,1990,,0,exact,,unassigned,100
+        South,1990,,2,exact,,unassigned,99
+        north,1990,10,27,exact,,linked,
+        north,1990,47,9,estimated,,thin,
+        north,1990,95,3,estimated,,thin,
+        north,1990,,1,exact,,unassigned,100
+        north,1990,,6,exact,,unassigned,99
+
+        """,
+      stderr: run_command(series_with_links).stderr,
+    }
+  })
+}
+
+test "the country never takes a figure that a region lacks for zero" with scenarios {
+  with_tool(() => {
+    expect run_command(series_with_country) == CommandResult {
+      stdout: expected_series + """
+        Country,1990,10,,missing,20,direct,
+        Country,1990,47,,withheld+estimated,19,national,
+        Country,1990,95,6,estimated,,national,
+        Country,1990,,,missing,4,unassigned,99
+
+        """,
+      stderr: expected_report,
+    }
+  })
+}
+
+test "the country is the regions of the old tables, in any of their years" with scenarios {
+  with_tool(() => {
+    write_records("North,15,10,12\nSouth,15,10,1\nCountry,15,10,1\n")
+    write_figures("North,1991,15,5\nSouth,1990,15,6\nSouth,1991,15,4\n")
+    expect run_command(series_with_country) == CommandResult {
+      stdout: header + """
+        North,1991,10,5,exact,,direct,
+        South,1990,10,6,exact,,direct,
+        South,1991,10,4,exact,,direct,
+        Country,1990,10,,missing,6,direct,
+        Country,1991,10,9,exact,,direct,
+
+        """,
+    }
+
+    write_figures("")
+    expect run_command(series_with_country) == CommandResult { stdout: header }
+  })
+}
+
+test "a country with a region's name stops the run" with scenarios {
+  command = "series --dual dual --country {each("South", "' South\u{a0}'")} old"
+  refusal = failure(1, "the old tables have a region called South, so it can't be the country")
+  with_tool(() => {
+    write_north_and_south()
+    expect run_command(command) == refusal and run_command("{command} -o new") == refusal
+    expect read_file("new") == "earlier"
+  })
+}
+
+test "a blank country is a wrong command line, as is one for the shares" with scenarios {
+  command = each(
+    "series --dual dual --country ' ' old",
+    "series --dual dual --country '' old",
+    "series --dual dual --country '\u{a0}' old",
+    "shares --dual dual --country Country",
+  )
+
+  with_tool(() => {
+    result = run_command(command)
+    expect result.exit_code == 2 and result.stdout == "" and result.stderr.contains("--country")
+    expect run_command("{command} -o new") == result and read_file("new") == "earlier"
+  })
+}
+
+test "a year's counts have to fit over all regions, but only with a country" with scenarios {
+  with_tool(() => {
+    write_records("North,15,10,12\n")
+    write_figures("North,1990,15,9223372036854775806\nSouth,1990,15,1\n")
+    expect run_command(series_with_country) == CommandResult {
+      stdout: header + """
+        North,1990,10,9223372036854775806,exact,,direct,
+        South,1990,10,1,exact,,direct,
+        Country,1990,10,9223372036854775807,exact,,direct,
+
+        """,
+      stderr: south_has_no_records,
+    }
+
+    write_figures("North,1990,15,9223372036854775806\nSouth,1990,15,2\n")
+    refusal = failure(1, "the regions' counts in 1990 add up to more than 9223372036854775807")
+    expect run_command(series_with_country) == refusal
+    expect run_command("{series_with_country} -o new") == refusal and read_file("new") == "earlier"
+    expect run_command("series --dual dual old").exit_code == 0
+  })
+}
