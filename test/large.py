@@ -1,7 +1,8 @@
 #!/usr/bin/env python3
 # Runs the built program, $PROGRAM, on 40 years of tables for 600 old codes, and checks that each
 # region and year adds up, as do the report's amounts. Then it does so with links, and checks that
-# miscoded records change nothing. An argument sets the number of regions.
+# miscoded records change nothing, and that the country is the sum of the regions. An argument sets
+# the number of regions.
 import collections
 import csv
 import filecmp
@@ -88,3 +89,23 @@ with open("dual.csv", "a") as dual:
 report = recast("miscoded.csv", "--links", "links.csv")
 assert [(words[3], int(words[-3])) for words in report[:-5]] == sorted(miscoded.items()), report
 assert filecmp.cmp("linked.csv", "miscoded.csv", shallow=False)
+
+# The country's rows follow the same regions' rows, and have a count only where every region does.
+assert recast("country.csv", "--links", "links.csv", "--country", "All") == report
+sums = collections.Counter()
+blanks = set()
+with open("linked.csv") as plain, open("country.csv") as series:
+    for line in plain:
+        assert series.readline() == line
+        region, year, new_code, count, _, partial, _, old_code = line.rstrip().split(",")
+        if region != "region":
+            sums[year, old_code, new_code] += int(count or partial or 0)
+            if count == "":
+                blanks.add((year, old_code, new_code))
+
+    written = [
+        (region, (year, old_code, new_code), int(count or partial or 0), count == "")
+        for region, year, new_code, count, _, partial, _, old_code in csv.reader(series)
+    ]
+
+assert written == [("All", key, sums[key], key in blanks) for key in sorted(sums)]
