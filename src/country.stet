@@ -1,15 +1,62 @@
 // Adds up the regions' recast tables into one for the whole country in each year.
-import ./old_tables { OldTables }
-import ./recast { Cell, NewTable }
+import ./old_tables { OldTables, YearTable }
+import ./recast { Cell, Mark, NewTable, has_mark, known_at, known_sum, published_sum }
 
-pub type Country { pub readonly name: Text, sums: Map<Int, NewTable> = Map() }
+pub type Country { pub readonly name: Text, pub readonly sums: Map<Int, NewTable> = Map() }
 
 pub type Refusal = name_is_a_region | too_many_in(year: Int)
 
+// The number in one row of a table, or in all of them together.
+pub spec type Amount = new_code(Text) | unassigned(Text) | all_rows
+
+pub spec fn amount_in(table: NewTable?, amount: Amount) -> Int {
+  some(known) = table else return 0
+  match amount {
+    :new_code(code) => known_at(known.cells, code)
+    :unassigned(code) => known_at(known.unassigned, code)
+    :all_rows => known_sum(known.cells) + known_sum(known.unassigned)
+  }
+}
+
+// A mark on one row of a table.
+pub spec type Sign = new_code(Text, Mark) | unassigned(Text, Mark)
+
+pub spec fn has_sign(table: NewTable?, sign: Sign) -> Bool {
+  some(known) = table else return false
+  match sign {
+    :new_code(code, mark) => has_mark(known.cells, code, mark)
+    :unassigned(code, mark) => has_mark(known.unassigned, code, mark)
+  }
+}
+
+pub spec fn published_in(years: Map<Int, YearTable>, year: Int) -> Int {
+  if years.get(year) is some(table) { published_sum(table.figures) } else { 0 }
+}
+
+// The published old counts of all the regions in one year.
+pub spec fn old_total(tables: OldTables, year: Int) -> Int {
+  tables.by_region.entry_list().sum(entry => published_in(entry.value, year))
+}
+
 fn totals_by_year(tables: OldTables) -> Map<Int, i128> {
+  claim every year: Int { (result.get(year) else 0) == old_total(tables, year) }
+
   var totals = Map<Int, i128>()
   for _, years in tables.by_region {
-    for year, table in years { totals.get_or_insert(year, 0) += i128(table.total) }
+    invariant every year: Int {
+      (totals.get(year) else 0) + _rest.entry_list().sum(entry => published_in(entry.value, year))
+        == old_total(tables, year)
+    }
+
+    spec before = totals
+    for year, table in years {
+      invariant every other: Int {
+        gain = if _rest.has(other) { 0 } else { published_in(years, other) }
+        (totals.get(other) else 0) == (before.get(other) else 0) + gain
+      }
+
+      totals.get_or_insert(year, 0) += i128(table.total)
+    }
   }
 
   totals
@@ -18,6 +65,10 @@ fn totals_by_year(tables: OldTables) -> Map<Int, i128> {
 // Fails unless these tables can be added up under this name. No sum of a year's counts can overflow
 // as long as its total doesn't.
 pub fn Country.new(name: Str, tables: OldTables) -> Country {
+  claim fails
+    == (tables.by_region.has(name) or any year: Int { old_total(tables, year) > Int.max_value() })
+  claim if succeeds { result.name == name and result.sums.is_empty() }
+
   if tables.by_region.has(name) { fail Refusal.name_is_a_region }
 
   totals = totals_by_year(tables)
@@ -28,15 +79,68 @@ pub fn Country.new(name: Str, tables: OldTables) -> Country {
   Country { name }
 }
 
+// Whether the country's table for a year has gained another's amounts and marks, and no others.
+pub spec fn has_gained(before: NewTable?, after: NewTable?, table: NewTable?) -> Bool {
+  (after is none) == (before is none and table is none)
+    and (every amount: Amount {
+      amount_in(after, amount) == amount_in(before, amount) + amount_in(table, amount)
+    })
+    and every sign: Sign {
+      has_sign(after, sign) == (has_sign(before, sign) or has_sign(table, sign))
+    }
+}
+
 // Call this once for each table of each region.
 pub fn Country.add(edit self, year: Int, table: NewTable) {
+  claim @name == old @name
+  claim has_gained((old @sums).get(year), @sums.get(year), table)
+  claim every other: Int {
+    other == year or identical(@sums.get(other), (old @sums).get(other))
+  }
+
   @sums.get_or_insert(year, NewTable { cells: Map(), unassigned: Map() }).add(table)
 }
 
 pub fn Country.years(self) -> List<Int> { @sums.keys().sorted() }
 
+// Whether just the chosen cells have gained a gap, and nothing else has changed.
+spec fn are_marked(
+  before: Map<Text, Cell>,
+  after: Map<Text, Cell>,
+  is_chosen: fn(Text) -> Bool,
+) -> Bool {
+  every code: Text {
+    after.has(code) == before.has(code)
+      and known_at(after, code) == known_at(before, code)
+      and every mark: Mark {
+        has_mark(after, code, mark)
+          == (has_mark(before, code, mark)
+            or (mark is :gap and before.has(code) and is_chosen(code)))
+      }
+  }
+}
+
+// Whether this is the gap that's due on a row of the sum, because some region has no row to add.
+pub spec fn is_left_out(sum: NewTable, tables: OldTables, year: Int, sign: Sign) -> Bool {
+  match sign {
+    :new_code(code, :gap) => sum.cells.has(code)
+      and any _, years in tables.by_region { not years.has(year) }
+    :unassigned(code, :gap) => sum.unassigned.has(code) and any _, years in tables.by_region {
+      not (years.get(year) is some(table) and table.figures.has(code))
+    }
+    else => false
+  }
+}
+
 fn mark_missing(edit cells: Map<Text, Cell>, is_missing: fn(Text) -> Bool) {
-  for code in cells.keys() {
+  claim known_sum(cells) == known_sum(old cells)
+  claim are_marked(old cells, cells, is_missing)
+
+  codes = cells.keys()
+  for at, code in codes {
+    invariant known_sum(cells) == known_sum(old cells)
+    invariant are_marked(old cells, cells, key => codes[..at].has(key) and is_missing(key))
+
     if is_missing(code) { cells[code].add_gap(:missing) }
   }
 }
@@ -44,6 +148,13 @@ fn mark_missing(edit cells: Map<Text, Cell>, is_missing: fn(Text) -> Bool) {
 // A region has no row to add for a year that it lacks, or for an unassigned code that its table
 // lacks. Those figures are missing, and not zero.
 pub fn Country.table(self, year: Int, tables: OldTables) -> NewTable {
+  require @sums.has(year)
+  claim every amount: Amount { amount_in(result, amount) == amount_in(@sums[year], amount) }
+  claim every sign: Sign {
+    has_sign(result, sign)
+      == (has_sign(@sums[year], sign) or is_left_out(@sums[year], tables, year, sign))
+  }
+
   var table = @sums[year]
   lacks_a_region = tables.by_region.any((_, years) => not years.has(year))
   mark_missing(edit table.cells, _ => lacks_a_region)

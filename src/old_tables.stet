@@ -1,12 +1,22 @@
 // The historical tables, gathered from any number of files, with one for each region and year.
-import ./figures { Count, parse_figure }
-import ./recast { OldTable }
+import ./figures { Count, Figure, parse_figure }
+import ./recast { OldTable, published_sum }
 import ./sheet { Sheet }
 
 pub type YearTable {
   pub readonly figures: OldTable = Map(),
   // No sum of the table's counts can overflow as long as this doesn't.
   pub readonly total: Count = 0,
+}
+  claim @total == published_sum(@figures)
+
+// Returns false if the total would be too large.
+fn YearTable.add(edit self, code: Str, figure: Figure) -> Bool {
+  proved require not @figures.has(code)
+
+  if figure is :published(count) { @total = @total.checked_add(count) else return false }
+  @figures[code] = figure
+  true
 }
 
 pub type OldTables { pub readonly by_region: Map<Text, Map<Int, YearTable>> = Map() }
@@ -34,11 +44,8 @@ pub fn OldTables.add_file(edit self, text: Str) {
       fail rows.mistake("{region} already has a figure for {code} in {year}")
     }
 
-    if figure is :published(count) {
-      table.total = table.total.checked_add(count)
-        else fail rows.mistake("{region}'s counts in {year} add up to more than {Int.max_value()}")
+    if not table.add(code, figure) {
+      fail rows.mistake("{region}'s counts in {year} add up to more than {Int.max_value()}")
     }
-
-    table.figures[code] = figure
   }
 }

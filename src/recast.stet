@@ -60,7 +60,27 @@ fn Cell.add(edit self, other: Cell) {
 }
 
 fn add_cells(edit sums: Map<Text, Cell>, cells: Map<Text, Cell>) {
-  for code, cell in cells { sums.get_or_insert(code, Cell {}).add(cell) }
+  claim known_sum(sums) == known_sum(old sums) + known_sum(cells)
+  claim every code: Text {
+    known_at(sums, code) == known_at(old sums, code) + known_at(cells, code) and every mark: Mark {
+      has_mark(sums, code, mark) == (has_mark(old sums, code, mark) or has_mark(cells, code, mark))
+    }
+  }
+
+  for code, cell in cells {
+    invariant known_sum(sums) + _rest.entry_list().sum(entry => entry.value.known else 0)
+      == known_sum(old sums) + known_sum(cells)
+    invariant every key: Text {
+      is_done = not _rest.has(key)
+      gain = if is_done { known_at(cells, key) } else { 0 }
+      known_at(sums, key) == known_at(old sums, key) + gain and every mark: Mark {
+        has_mark(sums, key, mark)
+          == (has_mark(old sums, key, mark) or (is_done and has_mark(cells, key, mark)))
+      }
+    }
+
+    sums.get_or_insert(code, Cell {}).add(cell)
+  }
 }
 
 // Adds another table's amounts and marks to this one's, code by code.
@@ -127,7 +147,7 @@ spec fn is_exact(cells: Map<Text, Cell>, new_code: Text) -> Bool {
   cells.get(new_code) is some(cell) and cell.gap is none and not cell.basis.is_estimate
 }
 
-spec fn known_at(cells: Map<Text, Cell>, new_code: Text) -> Int {
+pub spec fn known_at(cells: Map<Text, Cell>, new_code: Text) -> Int {
   cells.get(new_code)?.known else 0
 }
 
