@@ -10,11 +10,11 @@ pub type Refusal = name_is_a_region | too_many_in(year: Int)
 pub spec type Amount = new_code(Text) | unassigned(Text) | all_rows
 
 pub spec fn amount_in(table: NewTable?, amount: Amount) -> Int {
-  some(known) = table else return 0
+  some(rows) = table else return 0
   match amount {
-    :new_code(code) => known_at(known.cells, code)
-    :unassigned(code) => known_at(known.unassigned, code)
-    :all_rows => known_sum(known.cells) + known_sum(known.unassigned)
+    :new_code(code) => known_at(rows.cells, code)
+    :unassigned(code) => known_at(rows.unassigned, code)
+    :all_rows => known_sum(rows.cells) + known_sum(rows.unassigned)
   }
 }
 
@@ -22,10 +22,10 @@ pub spec fn amount_in(table: NewTable?, amount: Amount) -> Int {
 pub spec type Sign = new_code(Text, Mark) | unassigned(Text, Mark)
 
 pub spec fn has_sign(table: NewTable?, sign: Sign) -> Bool {
-  some(known) = table else return false
+  some(rows) = table else return false
   match sign {
-    :new_code(code, mark) => has_mark(known.cells, code, mark)
-    :unassigned(code, mark) => has_mark(known.unassigned, code, mark)
+    :new_code(code, mark) => has_mark(rows.cells, code, mark)
+    :unassigned(code, mark) => has_mark(rows.unassigned, code, mark)
   }
 }
 
@@ -152,7 +152,7 @@ pub fn Country.table(self, year: Int, tables: OldTables) -> NewTable {
   claim every amount: Amount { amount_in(result, amount) == amount_in(@sums[year], amount) }
   claim every sign: Sign {
     has_sign(result, sign)
-      == (has_sign(@sums[year], sign) or is_left_out(@sums[year], tables, year, sign))
+      == (has_sign(@sums[year], sign) or is_left_out(result, tables, year, sign))
   }
 
   var table = @sums[year]

@@ -1,9 +1,13 @@
 // Writes the recast series as CSV, sorted by region, year and code, and then the country's tables.
-import ./country { Country }
+part country_rules
+
+import ./country {
+  Amount, Country, Sign, amount_in, has_gained, has_sign, is_left_out, old_total, published_in,
+}
 import ./csv_text { csv_text }
 import ./evidence { Evidence }
 import ./old_tables { OldTables, YearTable }
-import ./recast { recast }
+import ./recast { NewTable, recast }
 import ./report { Measure, Report, measure_of }
 import ./series_rows { header, table_rows }
 import ./shares { MinRecords }
@@ -57,6 +61,20 @@ fn write_region<E>(
     )
   }
 
+  // The country gains each of the region's tables, just once.
+  claim country?.name == (old country)?.name
+  claim if succeeds and country is not none {
+    every year: Int {
+      has_gained(
+        (old country)?.sums.get(year),
+        country?.sums.get(year),
+        recast_in(region, years, year, evidence, min_records),
+      )
+        and amount_in(recast_in(region, years, year, evidence, min_records), :all_rows)
+          == published_in(years, year)
+    }
+  }
+
   if not evidence.has_region(region) { report.note_region_without_records(region) }
   crosswalk = evidence.crosswalk(region, min_records)
   in_order = years.keys().sorted()
@@ -67,6 +85,21 @@ fn write_region<E>(
       evidence,
       (code, measure) => in_years(years, in_order[..at], code, measure),
     )
+
+    invariant country?.name == (old country)?.name
+    invariant country is none or every other: Int {
+      if in_order[..at].has(other) {
+        has_gained(
+          (old country)?.sums.get(other),
+          country?.sums.get(other),
+          recast_in(region, years, other, evidence, min_records),
+        )
+          and amount_in(recast_in(region, years, other, evidence, min_records), :all_rows)
+            == published_in(years, other)
+      } else {
+        identical(country?.sums.get(other), (old country)?.sums.get(other))
+      }
+    }
 
     old_table = years[year].figures
     new_table = recast(old_table, crosswalk)
@@ -85,6 +118,8 @@ fn write_regions<E>(
   edit country: Country?,
   add: fn([u8]) fails E,
 ) {
+  proved require if country is some(whole) { whole.sums.is_empty() }
+
   // Rows are only made from a region's own table for that year, and that region's own shares.
   claim before table_rows(region, year, new_table) {
     tables.by_region.get(region)?.get(year) is some(table)
@@ -101,6 +136,13 @@ fn write_regions<E>(
     )
   }
 
+  claim country?.name == (old country)?.name
+  claim if succeeds and country is some(whole) {
+    every year: Int {
+      is_sum_of(whole.sums.get(year), tables, tables.by_region.keys(), year, evidence, min_records)
+    }
+  }
+
   regions = tables.by_region.keys().sorted()
   for at, region in regions {
     invariant has_noted(
@@ -109,6 +151,11 @@ fn write_regions<E>(
       evidence,
       (code, measure) => in_regions(tables, regions[..at], code, measure),
     )
+
+    invariant country?.name == (old country)?.name
+    invariant country is none or every year: Int {
+      is_sum_of(country?.sums.get(year), tables, regions[..at], year, evidence, min_records)
+    }
 
     years = tables.by_region[region]
     write_region(region, years, evidence, min_records, edit report, edit country, add)
@@ -130,6 +177,21 @@ pub fn write_series<E>(
   edit report: Report,
   add: fn([u8]) fails E,
 ) {
+  proved require if country is some(whole) {
+    whole.sums.is_empty() and not tables.by_region.has(whole.name)
+  }
+
+  // A region's rows are made from its own table and shares, with a country or without. Any other
+  // rows are the country's, and are the sum of the regions'.
+  claim before table_rows(name, year, new_table) {
+    if tables.by_region.has(name) {
+      identical(some(new_table), table_of(tables, name, year, evidence, min_records))
+    } else {
+      (old country)?.name == name
+        and is_country_table(new_table, tables, year, evidence, min_records)
+    }
+  }
+
   // The report has the regions' unassigned figures, and nothing from the country.
   claim if succeeds {
     has_noted(
