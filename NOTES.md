@@ -82,6 +82,8 @@ The ticket for `--country` leaves these open. Each has the answer that the progr
   a year whose counts are too large to add up, are refused once all the files have been read.
 - Only the old tables' regions are compared with the country's name. A region of totals under any
   other name is added in like the rest.
+- If the country's name isn't UTF-8, its stray bytes are written as private-use characters, and it
+  matches no region in UTF-8.
 - A file of links that has only its header leaves every old code unassigned.
 - A dual-coded row with a count of 0 is no evidence of a flow. If it follows no link, it isn't
   reported or listed as set aside.

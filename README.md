@@ -27,6 +27,11 @@ that a miscoded record can't make a code a split (see [With links](#with-links))
 
     $ tmp/main series --dual example/dual.csv --links example/links.csv example/old.csv
 
+To end the series with the sum of all the regions, name the country (see
+[The whole country](#the-whole-country)):
+
+    $ tmp/main series --dual example/dual.csv --country Country example/old.csv
+
 Both commands take `--out FILE`, and `--min-records N` (10 by default): fewer than N records of an
 old code are thin evidence. The exit code is 0 if the output was written, even with amounts
 unassigned, 1 for a mistake in a file, 2 for a wrong command line or a file that can't be opened,
@@ -102,6 +107,28 @@ link that's been left out:
 
     ,52,10,3,,,set_aside
 
+## The whole country
+With `series --country NAME`, the last region is followed by a table for each year of the old tables,
+with NAME as its region. It has a row for each new code, and for each old code that has an unassigned
+row that year. Each row is the sum of the regions', and nothing is split or rounded again. It's an
+estimate if any of theirs is, and has the weakest of their bases. The report doesn't change.
+
+    Country,1990,10.7,,missing,20,direct,
+    Country,1990,47.9,,withheld+estimated,19,national,
+    Country,1990,95.2,6,estimated,,national,
+    Country,1990,,,missing,4,unassigned,99.0
+
+The country has a `count` only if every region of the old tables has one. Otherwise the row is marked
+as withheld if any region's is, or else as missing, and `partial_count` adds up the regions' counts
+and partial counts. That includes:
+- an unassigned code that some region's table has no row for, as South has none for 99.0
+- every row of a year for which some region has no table. If the region didn't exist then, write in
+  its zeros.
+
+NAME is taken without the spaces around it. Nothing is written if it's blank (exit code 2), if an old
+table has a region of that name (1), or if a year's counts add up to more than 2^63 - 1 over all
+regions (1).
+
 ## What's proved, and what's tested
 The proofs start from the links, records and figures that were read, and end at the CSV text of each
 table.
@@ -119,13 +146,13 @@ table.
   code's only link gets the whole count.
 
 **The figures,** proved for any table and shares (src/recast.stet, src/series.stet):
-- Each table is recast with its own region's shares.
+- Each region's table is recast with its own shares, with `--country` or without.
 - A new code gets its part of each published count, and nothing else. If it's `exact`, that's the
   sum of the whole old counts that flow to it.
 - A new code has the marks and the weakest basis of the old figures that flow to it, and no others.
   A count above 0 whose code has several links and no kept records marks them as missing.
 
-**The rows,** proved of the text in their cells (src/series_rows.stet, src/series_rules.stet):
+**A region's rows,** proved of the text in their cells (src/series_rows.stet, src/series_rules.stet):
 - A table has a row for each new code and each unassigned old code, and no others. `count` and
   `partial_count` add up to its published old counts.
 - With links, its new codes are just those in the links, and none shows more businesses than the old
@@ -139,6 +166,16 @@ table.
 - An old figure has an unassigned row just if its code has no kept records, and doesn't have exactly
   one link. The row shows its number, or a blank and its mark.
 - The CSV text reads back as those cells, whatever the names hold (src/csv_text.stet).
+
+**The country,** proved for any tables (src/country.stet, src/country_rules.stet, src/series.stet):
+- Each year's table holds just as many businesses as the regions' do together.
+- It has a row for each code that a region has one for that year, and no others. The row's number is
+  the sum of theirs, and it has their marks and their weakest basis. Its only other mark is
+  `missing`, where a region has no table that year, or no row for an unassigned code.
+- If a region's figure is missing or withheld, or has no row or table, the country has no count
+  wherever that figure could have gone.
+- It adds nothing to the report's unassigned amounts.
+- It's refused just if a region has its name, or a year's total is too large.
 
 **Also proved:**
 - An old table's cell is only read as a count if it spells that number, so no blank or mark becomes
@@ -155,6 +192,8 @@ table.
   and that they stop the run with a message.
 - That the header names the right columns, and that each table's text reaches the output once and
   in order.
+- That the country has a table for each year, that its name is trimmed and can't be blank, and that
+  the whole text of the regions' rows and the report is the same without it.
 - Which parts of a split are rounded up, and so that the whole series is the same without the records
   that are set aside.
 - Printing the report, the reason that it gives for an unassigned code, and its lines about unread
@@ -162,7 +201,7 @@ table.
 - The rows that `shares` lists.
 - That a run which fails leaves the output file as it was.
 
-The series, the report and the list of shares are compared with plain models on generated files,
+The series, the country, the report and the list of shares are compared with plain models on generated files,
 with links and without.
 
 **Checked at run time:** overflow, and that a split has records to go by. The proofs about results
@@ -170,4 +209,4 @@ cover the runs that finish, and don't rule out a panic. Totals that are too larg
 they're read.
 
 The inputs are held in memory. 10 million old figures and 3 million records took 9 seconds and 1 GB.
-With links, they took no more.
+With links, they took no more. The country added about a second.
