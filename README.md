@@ -131,7 +131,11 @@ regions (1).
 
 ## What's proved, and what's tested
 The proofs start from the links, records and figures that were read, and end at the CSV text of each
-table.
+table. They have two limits that several rules share:
+- An unassigned old code flows to no new code, unless it has several links. So a count can be `exact`,
+  in a region or in the country, and still lack some of that code's businesses.
+- The country is just the regions that the old tables name. It's too small if they leave one out
+  altogether, and too large if one is a total of others.
 
 **The shares,** proved for any records and links (src/evidence.stet, src/shares.stet):
 - Each record is counted under its own region and codes. With links, it's set aside just if it
@@ -149,39 +153,42 @@ table.
 - Each region's table is recast with its own shares, with `--country` or without.
 - A new code gets its part of each published count, and nothing else. If it's `exact`, that's the
   sum of the whole old counts that flow to it.
-- A new code has the marks and the weakest basis of the old figures that flow to it, and no others.
-  A count above 0 whose code has several links and no kept records marks them as missing.
+- A new code has just the marks of the old figures that flow to it, and their weakest basis. If an
+  old code has several links and no kept records, a count above 0 marks each link as missing.
 
 **A region's rows,** proved of the text in their cells (src/series_rows.stet, src/series_rules.stet):
-- A table has a row for each new code and each unassigned old code, and no others. `count` and
-  `partial_count` add up to its published old counts.
+- A table has a row for each new code and each unassigned figure, and no others. `count` and
+  `partial_count` together add up to its published old counts.
 - With links, its new codes are just those in the links, and none shows more businesses than the old
   codes that are linked to it have.
 - A new code that gets a part of a split, or of a count with thin evidence, is marked as estimated.
 - When a figure is missing, withheld or has no row, each new code that it flows to has a blank
   count. That's marked as withheld if any such figure is, and otherwise as missing. Its
   `partial_count` is blank too, unless a published count flows there.
-- When a code has several links and no kept records, each of them has a blank count, unless its
-  figure is 0.
-- An old figure has an unassigned row just if its code has no kept records, and doesn't have exactly
-  one link. The row shows its number, or a blank and its mark.
+- When an old code has several links and no kept records, each new code that it's linked to has a
+  blank count, unless the old figure is 0.
+- An old code is unassigned just if it has no kept records, and doesn't have exactly one link. Its
+  row shows its number, or a blank and its mark. It gets no row if the old table has none for it.
 - The CSV text reads back as those cells, whatever the names hold (src/csv_text.stet).
 
 **The country,** proved for any tables (src/country.stet, src/country_rules.stet, src/series.stet):
-- Each year's table holds just as many businesses as the regions' do together.
-- It has a row for each code that a region has one for that year, and no others. The row's number is
-  the sum of theirs, and it has their marks and their weakest basis. Its only other mark is
-  `missing`, where a region has no table that year, or no row for an unassigned code.
-- If a region's figure is missing or withheld, or has no row or table, the country has no count
-  wherever that figure could have gone.
+- Each year's table holds just as many businesses as the regions' do together, counting both `count`
+  and `partial_count`.
+- It has a row for a code just if some region has one that year. The row adds up the regions'
+  numbers, and has their marks and their weakest basis.
+- The only mark that it adds is `missing`, where a region has no table that year, or no row for an
+  unassigned code.
+- If a region's figure is missing or withheld, or has no row or table, the country's count is blank
+  for each new code that the figure flows to, and in any unassigned row of its old code.
 - It adds nothing to the report's unassigned amounts.
-- It's refused just if a region has its name, or a year's total is too large.
+- Adding it up is refused just if a region has exactly its name, or a year's total is too large.
 
 **Also proved:**
-- An old table's cell is only read as a count if it spells that number, so no blank or mark becomes
-  a zero.
+- An old table's cell is only read as a count if it spells that number, so a blank or a mark isn't
+  read as 0. Which marks mean missing or withheld, and storing what was read, are only tested.
 - The report has a line for each old code of the tables that's unassigned, with the sum of its
-  published counts over all regions and years. It says so if any of its rows is missing or withheld.
+  published counts over all regions and years. If any of its rows is missing or withheld, the line
+  says that there's an unknown number.
 - No file is written but the output, and `--out` only once the system has said that it isn't an
   input. Another program could still move a file between that check and the save. Standard output
   isn't checked, so don't redirect it to an input.
@@ -192,8 +199,9 @@ table.
   and that they stop the run with a message.
 - That the header names the right columns, and that each table's text reaches the output once and
   in order.
-- That the country has a table for each year, that its name is trimmed and can't be blank, and that
-  the whole text of the regions' rows and the report is the same without it.
+- That the country has a table for each year, and that its name is trimmed and can't be blank.
+- That refusing the country stops the run, with a message and before anything is written.
+- That the whole text of the regions' rows and the report is the same without `--country`.
 - Which parts of a split are rounded up, and so that the whole series is the same without the records
   that are set aside.
 - Printing the report, the reason that it gives for an unassigned code, and its lines about unread
