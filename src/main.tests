@@ -825,3 +825,31 @@ test "a year's counts have to fit over all regions, but only with a country" wit
     expect run_command("series --dual dual old").exit_code == 0
   })
 }
+
+const thirty_each = "N,52,47,30\nS,52,47,30\n"
+const table_of_1990 = " Count ,region,year,old_code\n10,N,1990,52\n"
+
+// The shell has expanded old*.csv, just after an option whose value was forgotten.
+fn expect_table_is_spared(command: Str, message: Str) {
+  with_tool(() => {
+    write_records(thirty_each)
+    write_file("old1990.csv", table_of_1990)
+    write_file("old1991.csv", "region,year,old_code,count\nN,1991,52,20\n")
+    expect run_command(command) == failure(2, message)
+    expect read_file("old1990.csv") == table_of_1990
+  })
+}
+
+test "an old table isn't taken for the output" with scenarios {
+  expect_table_is_spared(
+    each("series --dual dual --out old1990.csv old1991.csv", "shares --dual dual -o old1990.csv"),
+    "--out would overwrite old1990.csv, which has an old table's header",
+  )
+}
+
+test "an old table isn't taken for the country's name" with scenarios {
+  expect_table_is_spared(
+    "series --dual dual --country old1990.csv old1991.csv",
+    "--country needs a name, but old1990.csv looks like a file",
+  )
+}
