@@ -1,7 +1,8 @@
 // These tests run the real main on a simulated machine.
 import random
 import server/scenarios {
-  CommandResult, check_all_or_nothing, check_concurrent, read_file, run_command, write_file,
+  CommandResult, check_all_or_nothing, check_concurrent, read_file, read_file_bytes, run_command,
+  write_file,
 }
 
 // Old code 15 goes one way and 52 splits. Only North has enough records of 52 for its own shares.
@@ -852,4 +853,110 @@ test "an old table isn't taken for the country's name" with scenarios {
     "series --dual dual --country old1990.csv old1991.csv",
     "--country needs a name, but old1990.csv looks like a file",
   )
+}
+
+// What a file may have before its header, and after it.
+table FileStart   | text: Str {
+  bare            | ""
+  byte_order_mark | "\u{feff}"
+  blank_lines     | "\n\r\n"
+  both            | "\u{feff}\r\n"
+}
+
+type FileEnd = bare | lf(rows: List<u8>) | cr_lf(rows: List<u8>)
+
+// A heading that a file may have beside an old table's four.
+type ExtraHeading = other(OtherColumn) | second_count | quality | two_lines | latin1
+
+fn heading_bytes(extra: ExtraHeading) -> List<u8> {
+  match extra {
+    :other(column) => concat([column.heading])
+    :second_count => concat(["count"])
+    :quality => concat(["quality"])
+    :two_lines => concat(["\"notes,\n\n\"\"if any\"\"\""])
+    :latin1 => concat(["libell", [0xe9]])
+  }
+}
+
+// Shuffles the headings, and writes each of `names` in one of the ways that are recognized.
+fn file_with_header(
+  names: [Text],
+  extras: [ExtraHeading],
+  around: (FileStart, FileEnd),
+  seed: u64,
+) -> List<u8> {
+  var rng = random.new(seed), headings = extras.map(heading_bytes)
+  for name in names {
+    spellings: List<Text> = [name, name.upper_ascii(), " {name}\u{a0}", "\"{name}\n\""]
+    headings.push(concat([spellings[rng.below(4)]]))
+  }
+
+  rng.shuffle(edit headings)
+  ending = match around.1 {
+    :bare => concat([""])
+    :lf(rows) => concat(["\n", rows])
+    :cr_lf(rows) => concat(["\r\n", rows])
+  }
+
+  concat([around.0.text, headings.join(","), ending])
+}
+
+const old_table_columns: List<Text> = ["region", "year", "old_code", "count"]
+
+test "--out never overwrites an old table's header, whatever else the file holds" (
+  extras: List<ExtraHeading>,
+  around: (FileStart, FileEnd),
+  seed: u64,
+) with scenarios {
+  contents = file_with_header(old_table_columns, extras, around, seed)
+  with_tool(() => {
+    write_file("new", contents)
+    for command in ["series -d dual old -o new", "shares -d dual -o new"] {
+      expect run_command(command)
+        == failure(2, "--out would overwrite new, which has an old table's header")
+      expect read_file_bytes("new") == contents
+    }
+  })
+}
+
+test "--out overwrites a file whose header lacks any of an old table's columns" (
+  extras: List<ExtraHeading>,
+  around: (FileStart, FileEnd),
+  seed: u64,
+) with scenarios {
+  with_tool(() => {
+    for left_out in old_table_columns {
+      names = old_table_columns.map(name => if name == left_out { "its_{name}" } else { name })
+      others = extras.filter(extra => left_out != "count" or extra != :second_count)
+      write_file("new", file_with_header(names, others, around, seed))
+      expect run_command("series -d dual old -o new") == CommandResult { stderr: expected_report }
+      expect read_file("new") == expected_series
+    }
+  })
+}
+
+test "--out overwrites an earlier output, and a file that has no header to read" with scenarios {
+  earlier: Text = each(expected_series, "", "\n", "\"region,year,old_code,count\n", "a\n{old_rows}")
+  with_tool(() => {
+    write_file("new", earlier)
+    expect run_command("series -d dual old -o new") == CommandResult { stderr: expected_report }
+    expect read_file("new") == expected_series
+  })
+}
+
+test "the country's name is refused just if it ends in .csv, in any case" with scenarios {
+  stem = each("", "UK", "tables/old 1990")
+  with_tool(() => {
+    for ending in [".csv", ".CSV", ".Csv", ".cSv \u{a0}"] {
+      name = stem + ending
+      expect run_command("series -d dual old -o new --country ' {name}'")
+        == failure(2, "--country needs a name, but {stem}{ending[..4]} looks like a file")
+      expect read_file("new") == "earlier"
+    }
+
+    for ending in ["csv", ".csv.", ".csvs", ".cs"] {
+      name = stem + ending
+      expect run_command("series -d dual old --country '{name}'").stdout.contains("\n{name},1990,")
+    }
+  })
 }
