@@ -24,7 +24,7 @@ The ticket for `--country` leaves these open. Each has the answer that the progr
 6. Without links, a count is left unassigned only if no record shows where its code went. With links,
    that's only if its code has none, or has several and no kept records. It's always reported.
 7. A run that fails leaves the `--out` file as it was, and `--out` never overwrites an input, which
-   includes the links.
+   includes the links, or a readable file with an old table's header.
 8. In the dual-coded records and the links, an old or new code of `NA`, `missing`, `withheld`, `..`,
    `...`, `:` or `*` never takes a share of a count or adds to the evidence. Nor does a region or
    code of `Total`.
@@ -78,8 +78,12 @@ The ticket for `--country` leaves these open. Each has the answer that the progr
   - dual-coded records whose `year` column, if they have one, holds more than one year
   - a table's counts, or all the records, kept or set aside, adding up to more than 2^63 - 1
 - The links are read first, then the dual-coded records, and then the old tables.
-- A blank name for the country is refused before any file is read. A region with its name, and then
-  a year whose counts are too large to add up, are refused once all the files have been read.
+- A name for the country that's blank or ends in `.csv` is refused before any file is read, and then
+  `--out` is checked. A region with the country's name, and then a year whose counts are too large to
+  add up, are refused once all the files have been read.
+- A file at `--out` has an old table's header if its first row is CSV with those four columns, even if
+  it has one of them twice, or other headings that aren't UTF-8. So dual-coded records with a `year`
+  and a `count` are spared too. Only that row is read, but it's held in memory however long it is.
 - Only the old tables' regions are compared with the country's name. A region of totals under any
   other name is added in like the rest.
 - If the country's name isn't UTF-8, its stray bytes are written as private-use characters, and it

@@ -37,6 +37,9 @@ old code are thin evidence. The exit code is 0 if the output was written, even w
 unassigned, 1 for a mistake in a file, 2 for a wrong command line or a file that can't be opened,
 and 3 if the output couldn't be written.
 
+`--out` is refused, with exit code 2, if it names an input, or a readable file whose header has an old
+table's four columns. So `--out old*.csv`, with the output's name forgotten, harms nothing.
+
 ## Input
 Files are CSV in UTF-8, with a header row. Columns can be in any order, and others are ignored.
 
@@ -125,9 +128,11 @@ and partial counts. That includes:
 - every row of a year for which some region has no table. If the region didn't exist then, write in
   its zeros.
 
-NAME is taken without the spaces around it. Nothing is written if it's blank (exit code 2), if an old
-table has a region of that name (1), or if a year's counts add up to more than 2^63 - 1 over all
-regions (1).
+NAME is taken without the spaces around it. Nothing is written if:
+- it's blank, or ends in `.csv` in any letter case, as when it's forgotten before `old*.csv` (exit
+  code 2)
+- an old table has a region of that name (1)
+- a year's counts add up to more than 2^63 - 1 over all regions (1)
 
 ## What's proved, and what's tested
 The proofs start from the links, records and figures that were read, and end at the CSV text of each

@@ -1,18 +1,19 @@
 // The command line, and all reading and writing of files.
 import cli
 import io
+import streams
 import system
 import unicode
 import ./country { Country }
 import ./dual_file { read_evidence }
 import ./evidence { Evidence, Links }
 import ./links_file { read_links }
-import ./old_tables { OldTables }
+import ./old_tables { OldTables, is_old_header }
 import ./report { Report }
 import ./series { write_series }
 import ./share_list { write_shares }
 import ./shares { MinRecords }
-import ./sheet { Mistake }
+import ./sheet { Mistake, first_row }
 
 // Recasts business counts into a revised industry classification.
 type Command =
@@ -49,6 +50,13 @@ type Failure = bad_input(Text) | cannot_start(Text) | cannot_write(Text)
 // Nothing is written but the output, and that only after it has been compared with the inputs.
 claim never uses files except [files.read, io.save_or_print]
 claim before io.save_or_print(_, _) { refuse_to_overwrite returned _ }
+
+// Nor is it written over an old table that wasn't given as an input.
+claim before io.save_or_print(out, _) { is_no_old_table(out) }
+
+spec fn is_no_old_table(out: Path?) -> Bool {
+  if out is some(output) { holds_old_table(output) returned false } else { true }
+}
 
 // Whether the system has said that `out` isn't this input, under any name.
 spec fn is_spared(input: cli.File, out: Path?) -> Bool {
@@ -92,8 +100,18 @@ fn load_tables(files: [cli.File]) -> OldTables {
   tables
 }
 
-fn start_country(given: CountryName?, tables: OldTables) -> Country? {
+// If the name is forgotten, the first old table takes its place.
+fn country_name(given: CountryName?) -> Text? {
   name = unicode.trim(try given)
+  if name.lower_ascii().ends_with(".csv") {
+    fail Failure.cannot_start("--country needs a name, but {name} looks like a file")
+  }
+
+  name
+}
+
+fn start_country(given: Text?, tables: OldTables) -> Country? {
+  name = try given
   Country.new(name, tables) catch refusal {
     fail Failure.bad_input(match refusal {
       :name_is_a_region => "the old tables have a region called {name}, so it can't be the country"
@@ -102,9 +120,27 @@ fn start_country(given: CountryName?, tables: OldTables) -> Country? {
   }
 }
 
+// A pipe or a device isn't opened, since reading one could wait forever or use up its data.
+fn read_header(path: Path) -> List<Text>? {
+  if io.stat(path)?.kind != :file { return none }
+  file = io.open(path)
+  var lines = streams.LineReader.new(system.no_limit)
+  first_row(() => if file.next_line(edit lines) {
+    lines.line_with_ending().utf8_lossy()
+  } else {
+    none
+  })
+}
+
+// A file that can't be read may still be one that can be replaced, so that's left to the save.
+fn holds_old_table(path: Path) -> Bool {
+  header = read_header(path) catch _ { return false }
+  header is some(headings) and is_old_header(headings)
+}
+
 fn refuse_to_overwrite(inputs: [cli.File], out: cli.File?) {
   claim if succeeds {
-    every input in inputs { is_spared(input, out?.path()) }
+    is_no_old_table(out?.path()) and every input in inputs { is_spared(input, out?.path()) }
   }
 
   output = out else return
@@ -117,13 +153,19 @@ fn refuse_to_overwrite(inputs: [cli.File], out: cli.File?) {
       fail Failure.cannot_start("--out would overwrite the input {input.text()}")
     }
   }
+
+  if holds_old_table(output.path()) {
+    fail Failure.cannot_start(
+      "--out would overwrite {output.text()}, which has an old table's header"
+    )
+  }
 }
 
 fn print_report(report: Report, evidence: Evidence) {
   for line in report.lines(evidence) { Log.line("recast: {system.unquoted_line(line)}") }
 }
 
-fn run_series(table_files: [cli.File], options: Options, country_name: CountryName?) {
+fn run_series(table_files: [cli.File], options: Options, name: Text?) {
   claim before io.save_or_print(out, _) {
     are_spared(options, out) and every file in table_files { is_spared(file, out) }
   }
@@ -132,7 +174,7 @@ fn run_series(table_files: [cli.File], options: Options, country_name: CountryNa
   var report = Report.new()
   evidence = load_evidence(options, edit report)
   tables = load_tables(table_files)
-  country = start_country(country_name, tables)
+  country = start_country(name, tables)
   io.save_or_print(
     options.out?.path(),
     add => write_series(tables, evidence, options.min_records, country, edit report, add),
@@ -168,7 +210,7 @@ fn main() -> u8 {
   {
     match command {
       :series(tables, options, series_options) =>
-        run_series(tables, options, series_options.country)
+        run_series(tables, options, country_name(series_options.country))
       :shares(options) => run_shares(options)
     }
   } catch failure {

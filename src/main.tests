@@ -1,8 +1,9 @@
 // These tests run the real main on a simulated machine.
+import file_details
 import random
 import server/scenarios {
-  CommandResult, check_all_or_nothing, check_concurrent, read_file, read_file_bytes, run_command,
-  write_file,
+  CommandResult, check_all_or_nothing, check_concurrent, main_host, read_file, read_file_bytes,
+  run_command, write_file,
 }
 
 // Old code 15 goes one way and 52 splits. Only North has enough records of 52 for its own shares.
@@ -939,6 +940,15 @@ test "--out overwrites an earlier output, and a file that has no header to read"
   earlier: Text = each(expected_series, "", "\n", "\"region,year,old_code,count\n", "a\n{old_rows}")
   with_tool(() => {
     write_file("new", earlier)
+    expect run_command("series -d dual old -o new") == CommandResult { stderr: expected_report }
+    expect read_file("new") == expected_series
+  })
+}
+
+test "--out overwrites a file that can't be read" with scenarios {
+  with_tool(() => {
+    write_file("new", table_of_1990)
+    main_host().run_function(() => file_details.chmod("new", 0o200) catch e { panic("{e}") })
     expect run_command("series -d dual old -o new") == CommandResult { stderr: expected_report }
     expect read_file("new") == expected_series
   })

@@ -1,7 +1,7 @@
 // The historical tables, gathered from any number of files, with one for each region and year.
 import ./figures { Count, Figure, parse_figure }
 import ./recast { OldTable, published_sum }
-import ./sheet { Sheet }
+import ./sheet { Sheet, has_columns }
 
 pub type YearTable {
   pub readonly figures: OldTable = Map(),
@@ -22,6 +22,10 @@ fn YearTable.add(edit self, code: Str, figure: Figure) -> Bool {
 pub type OldTables { pub readonly by_region: Map<Text, Map<Int, YearTable>> = Map() }
 
 pub fn OldTables.new() -> OldTables { OldTables {} }
+
+pub fn is_old_header(headings: [Text]) -> Bool {
+  has_columns(headings, ["region", "year", "old_code", "count"])
+}
 
 pub fn OldTables.add_file(edit self, text: Str) {
   var rows = Sheet.open(text)

@@ -14,6 +14,24 @@ fn syntax_mistake(error: csv.ParseError) -> Mistake {
 
 fn is_heading(cell: Str, name: Str) -> Bool { unicode.trim(cell).equals_no_case_ascii(name) }
 
+pub fn has_columns(headings: [Text], names: [Text]) -> Bool {
+  names.all(name => headings.any(heading => is_heading(heading, name)))
+}
+
+// Finds a file's header as a Sheet does, but takes only as many lines as that needs. Returns none
+// if there's no first row, or it isn't CSV.
+pub fn first_row<E>(next_line: fn() -> Text? fails E) -> List<Text>? {
+  var reader = csv.line_reader(',')
+  reader.max_row_bytes = Size.largest()
+  loop {
+    match reader.add_line(try next_line()) {
+      :row => return reader.row
+      :need_input => {}
+      :invalid(_) => return none
+    }
+  }
+}
+
 // This doesn't use csv.named_reader, which refuses a repeated name even if nobody reads its column.
 pub fn Sheet.open(text: Str) -> Sheet {
   var reader = csv.reader(text, ',')

@@ -31,6 +31,20 @@ ln -s old.csv link.csv
 expect_exit 2 "$PROGRAM" series --dual dual.csv old.csv --out link.csv
 diff original old.csv
 
+# Nor is an old table that isn't an input, even if its header is 2 MB long.
+expect_exit 2 "$PROGRAM" shares --dual dual.csv --out link.csv
+diff original old.csv
+{ head -c 2000000 /dev/zero | tr '\0' x; echo ,region,year,old_code,count; } > wide.csv
+expect_exit 2 "$PROGRAM" shares --dual dual.csv --out wide.csv
+
+# Looking for that header doesn't read from a pipe or a device.
+mkfifo pipe
+timeout 60 cat pipe > piped &
+expect_exit 0 timeout 60 "$PROGRAM" series --dual dual.csv old.csv --out pipe
+wait
+diff expected piped
+expect_exit 0 timeout 60 "$PROGRAM" series --dual dual.csv old.csv --out /dev/null
+
 # Output that's lost isn't a success.
 if [ -e /dev/full ]; then
   code=0
