@@ -970,3 +970,35 @@ test "the country's name is refused just if it ends in .csv, in any case" with s
     }
   })
 }
+
+const series_of_uk = "series --dual dual --country UK old"
+
+// Expects the run to stop with exit code 1, and to write nothing.
+fn expect_mistake(command: Str, message: Str) {
+  expect run_command(command) == failure(1, message)
+  expect run_command("{command} -o new") == failure(1, message) and read_file("new") == "earlier"
+}
+
+fn region_of_totals(name: Str) -> Text {
+  "the old tables have a region called {name}, which the country would count twice"
+}
+
+fn region_of_records(name: Str) -> Text {
+  "the dual-coded records have a region called {name}, so it can't be the country"
+}
+
+test "a region of totals doesn't double the country" with scenarios {
+  with_tool(() => {
+    write_records(thirty_each)
+    write_figures("N,1990,52,10\nS,1990,52,20\nTotal,1990,52,30\n")
+    expect_mistake(series_of_uk, region_of_totals("Total"))
+  })
+}
+
+test "the country's own records don't make thin evidence look firm" with scenarios {
+  with_tool(() => {
+    write_records("N,52,47,5\nUK,52,47,5\n")
+    write_figures("N,1990,52,10\n")
+    expect_mistake(series_of_uk, region_of_records("UK"))
+  })
+}
