@@ -1002,3 +1002,35 @@ test "the country's own records don't make thin evidence look firm" with scenari
     expect_mistake(series_of_uk, region_of_records("UK"))
   })
 }
+
+test "with a country, an old table's region is refused just if it's Total" with scenarios {
+  count = each("30", "0", "x")
+  with_tool(() => {
+    write_records(thirty_each)
+    for name in ["Total", "total", "TOTAL", "tOtAl"] {
+      write_figures("N,1990,52,10\n {name}\u{a0},1991,99,{count}\nS,1990,52,20\n")
+      expect_mistake(series_of_uk, region_of_totals(name))
+      expect run_command("series --dual dual old").exit_code == 0
+    }
+
+    write_figures("Totals,1990,52,{count}\nSubtotal,1990,Total,{count}\n")
+    expect run_command(series_of_uk).exit_code == 0
+  })
+}
+
+test "a dual-coded row is refused just if its region is the country's name" with scenarios {
+  links = each("", " --links links")
+  rest_of_row = each("52,47,5", "52,95,5", "52,47,0", "52,95,0")
+  with_tool(() => {
+    write_links("52,47\n")
+    write_figures("N,1990,52,10\n")
+    for name in ["UK", " UK\u{a0}", "\"UK\""] {
+      write_records("N,52,47,5\n{name},{rest_of_row}\nN,52,47,1\n")
+      expect_mistake("series --dual dual --country ' UK ' old{links}", region_of_records("UK"))
+      expect run_command("series --dual dual old{links}").exit_code == 0
+    }
+
+    write_records("uk,{rest_of_row}\nUK 1,{rest_of_row}\nN,UK,UK,1\n")
+    expect run_command(series_of_uk + links).exit_code == 0
+  })
+}

@@ -5,7 +5,7 @@ import ./country {
   Amount, Country, Sign, amount_in, has_gained, has_sign, is_left_out, old_total, published_in,
 }
 import ./csv_text { csv_text }
-import ./evidence { Evidence }
+import ./evidence { Evidence, is_total }
 import ./old_tables { OldTables, YearTable }
 import ./recast { NewTable, recast }
 import ./report { Measure, Report, measure_of }
@@ -179,6 +179,12 @@ pub fn write_series<E>(
 ) {
   proved require if country is some(whole) {
     whole.sums.is_empty() and not tables.by_region.has(whole.name)
+  }
+
+  // No totals are added into the country, and its own records are no evidence.
+  proved require if country is some(whole) {
+    (every region, _ in tables.by_region { not is_total(region) })
+      and every record in evidence.records { record.region != whole.name }
   }
 
   // A region's rows are made from its own table and shares, with a country or without. Any other
