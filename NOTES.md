@@ -39,6 +39,8 @@ The ticket for `--country` leaves these open. Each has the answer that the progr
 14. In each year, the country's rows hold just as many businesses as the regions' rows do together.
     They're added up from those rows, and nothing is split or rounded again.
 15. The regions' rows and the report are the same with `--country` as without it.
+16. With `--country`, no region of the old tables is called `Total`, in any letter case, and neither they
+    nor any dual-coded row has the country's name as its region.
 
 ## Other rules
 - Evidence is thin below 10 dual-coded records of one old code. `--min-records` changes that.
@@ -79,13 +81,14 @@ The ticket for `--country` leaves these open. Each has the answer that the progr
   - a table's counts, or all the records, kept or set aside, adding up to more than 2^63 - 1
 - The links are read first, then the dual-coded records, and then the old tables.
 - A name for the country that's blank or ends in `.csv` is refused before any file is read, and then
-  `--out` is checked. A region with the country's name, and then a year whose counts are too large to
-  add up, are refused once all the files have been read.
+  `--out` is checked. Once all the files have been read, these are refused in turn: the country's
+  name in the old tables, that name in the dual-coded records, an old table's region of `Total`, and a
+  year whose counts are too large to add up.
 - A file at `--out` has an old table's header if its first row is CSV with those four columns, even if
   it has one of them twice, or other headings that aren't UTF-8. So dual-coded records with a `year`
   and a `count` are spared too. Only that row is read, but it's held in memory however long it is.
-- Only the old tables' regions are compared with the country's name. A region of totals under any
-  other name is added in like the rest.
+- The country's name is compared as regions are, so `uk` isn't `UK`. Without `--country`, an old
+  table's `Total` is a region like any other.
 - If the country's name isn't UTF-8, its stray bytes are written as private-use characters, and it
   matches no region in UTF-8.
 - A file of links that has only its header leaves every old code unassigned.

@@ -131,7 +131,9 @@ and partial counts. That includes:
 NAME is taken without the spaces around it. Nothing is written if:
 - it's blank, or ends in `.csv` in any letter case, as when it's forgotten before `old*.csv` (exit
   code 2)
-- an old table has a region of that name (1)
+- an old table has a region of that name, or of `Total` in any letter case (1). NAME itself can be
+  `Total`.
+- a dual-coded row has a region of that name, even if it's set aside or its count is 0 (1)
 - a year's counts add up to more than 2^63 - 1 over all regions (1)
 
 ## What's proved, and what's tested

@@ -1,10 +1,15 @@
 // Adds up the regions' recast tables into one for the whole country in each year.
+import ./evidence { Evidence, is_total }
 import ./old_tables { OldTables, YearTable }
 import ./recast { Cell, Mark, NewTable, has_mark, known_at, known_sum, published_sum }
 
 pub type Country { pub readonly name: Text, pub readonly sums: Map<Int, NewTable> = Map() }
 
-pub type Refusal = name_is_a_region | too_many_in(year: Int)
+pub type Refusal =
+  | name_is_a_region
+  | name_is_in_the_records
+  | has_totals(region: Text)
+  | too_many_in(year: Int)
 
 // The number in one row of a table, or in all of them together.
 pub spec type Amount = new_code(Text) | unassigned(Text) | all_rows
@@ -64,12 +69,19 @@ fn totals_by_year(tables: OldTables) -> Map<Int, i128> {
 
 // Fails unless these tables can be added up under this name. No sum of a year's counts can overflow
 // as long as its total doesn't.
-pub fn Country.new(name: Str, tables: OldTables) -> Country {
+pub fn Country.new(name: Str, tables: OldTables, evidence: Evidence) -> Country {
   claim fails
-    == (tables.by_region.has(name) or any year: Int { old_total(tables, year) > Int.max_value() })
+    == (tables.by_region.has(name)
+      or evidence.named_regions.has(name)
+      or (any region, _ in tables.by_region { is_total(region) })
+      or any year: Int { old_total(tables, year) > Int.max_value() })
   claim if succeeds { result.name == name and result.sums.is_empty() }
 
   if tables.by_region.has(name) { fail Refusal.name_is_a_region }
+  if evidence.named_regions.has(name) { fail Refusal.name_is_in_the_records }
+  for region, _ in tables.by_region {
+    if is_total(region) { fail Refusal.has_totals(region) }
+  }
 
   totals = totals_by_year(tables)
   for year in totals.keys().sorted() {

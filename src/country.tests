@@ -1,4 +1,3 @@
-import ./evidence { Evidence }
 import ./recast { recast }
 
 fn old_tables(rows: Str) -> OldTables {
@@ -10,10 +9,11 @@ fn old_tables(rows: Str) -> OldTables {
 // Old code A goes to new code 1, and B splits 3:1 between 2 and 3. Only North has records.
 fn country_table(rows: Str, year: Int = 1990) -> NewTable {
   tables = old_tables(rows)
-  var evidence = Evidence.new(), country = Country.new("All", tables)
+  var evidence = Evidence.new()
   evidence.add("North", "A", "1", 4)
   evidence.add("North", "B", "2", 3)
   evidence.add("North", "B", "3", 1)
+  var country = Country.new("All", tables, evidence)
   for region, years in tables.by_region {
     for its_year, table in years {
       country.add(its_year, recast(table.figures, evidence.crosswalk(region, 4)))
@@ -69,8 +69,8 @@ test "a region that has no table for a year is missing from just that year" {
 
 test "the country can't have the name of a region, even one with no published count" {
   tables = old_tables("North,1990,A,5\nSouth,1991,A,x\n")
-  expect Country.new(each("North", "South"), tables) fails :name_is_a_region
-  expect Country.new("north", tables).name == "north"
+  expect Country.new(each("North", "South"), tables, Evidence.new()) fails :name_is_a_region
+  expect Country.new("north", tables, Evidence.new()).name == "north"
 }
 
 test "each year's total has to fit, but not that of all the years" {

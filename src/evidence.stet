@@ -59,6 +59,7 @@ pub type Evidence {
   national: Tallies = Map(),
   by_region: Map<Text, Tallies> = Map(),
   pub readonly set_aside: Tallies = Map(),  // For the whole country. They're in no other tally.
+  pub readonly named_regions: Set<Text> = Set(),  // Of every row, even if its count is 0.
   total: Count = 0,  // No tally can overflow as long as this doesn't.
   pub readonly records: ProofOnly<List<Record>> = proof_only([]),  // All that were kept.
   pub readonly set_aside_records: ProofOnly<List<Record>> = proof_only([]),
@@ -67,6 +68,7 @@ pub type Evidence {
     are_real_names(record.region, record.old_code, record.new_code)
   }
   claim every record in @records { allows(@links, record.old_code, record.new_code) }
+  claim every record in @records { @named_regions.has(record.region) }
   claim @total == businesses_in(@records) + businesses_in(@set_aside_records)
   // A code is only tallied if it has records.
   claim every _, tally in @national {
@@ -134,6 +136,7 @@ pub type TooManyRecords {}
 
 pub fn Evidence.new(take links: Links? = none) -> Evidence {
   claim result.records.is_empty() and result.set_aside_records.is_empty()
+  claim result.named_regions.is_empty()
   claim identical(result.links, links)
 
   Evidence { links }
@@ -171,10 +174,16 @@ pub fn Evidence.add(edit self, region: Str, old_code: Str, new_code: Str, record
     @set_aside_records == old @set_aside_records
   }
 
+  claim every name: Text {
+    @named_regions.has(name) == (name == region or (old @named_regions).has(name))
+  }
+
   claim identical(@links, old @links)
   claim fails
     == (businesses_in(old @records) + businesses_in(old @set_aside_records) + records
       > Int.max_value())
+
+  @named_regions.add(region)
 
   // A cross-tabulation lists pairs of codes that no business has. They aren't flows.
   if records == 0 { return }

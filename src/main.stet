@@ -110,11 +110,15 @@ fn country_name(given: CountryName?) -> Text? {
   name
 }
 
-fn start_country(given: Text?, tables: OldTables) -> Country? {
+fn start_country(given: Text?, tables: OldTables, evidence: Evidence) -> Country? {
   name = try given
-  Country.new(name, tables) catch refusal {
+  Country.new(name, tables, evidence) catch refusal {
     fail Failure.bad_input(match refusal {
       :name_is_a_region => "the old tables have a region called {name}, so it can't be the country"
+      :name_is_in_the_records =>
+        "the dual-coded records have a region called {name}, so it can't be the country"
+      :has_totals(region) =>
+        "the old tables have a region called {region}, which the country would count twice"
       :too_many_in(year) => "the regions' counts in {year} add up to more than {Int.max_value()}"
     })
   }
@@ -174,7 +178,7 @@ fn run_series(table_files: [cli.File], options: Options, name: Text?) {
   var report = Report.new()
   evidence = load_evidence(options, edit report)
   tables = load_tables(table_files)
-  country = start_country(name, tables)
+  country = start_country(name, tables, evidence)
   io.save_or_print(
     options.out?.path(),
     add => write_series(tables, evidence, options.min_records, country, edit report, add),

@@ -763,7 +763,7 @@ test "the country never takes a figure that a region lacks for zero" with scenar
 
 test "the country is the regions of the old tables, in any of their years" with scenarios {
   with_tool(() => {
-    write_records("North,15,10,12\nSouth,15,10,1\nCountry,15,10,1\n")
+    write_records("North,15,10,12\nSouth,15,10,1\nWest,15,10,1\n")
     write_figures("North,1991,15,5\nSouth,1990,15,6\nSouth,1991,15,4\n")
     expect run_command(series_with_country) == CommandResult {
       stdout: header + """

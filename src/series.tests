@@ -21,7 +21,7 @@ fn run_all(
   evidence = read_evidence(dual, edit report, loaded(links))
   var country: Country? = none
   if has_country {
-    country = Country.new("all", tables) catch _ { panic("the tables are small") }
+    country = Country.new("all", tables, evidence) catch _ { panic("the tables are small") }
   }
 
   write_series(tables, evidence, min_records, country, edit report, bytes => output.extend(bytes))
