@@ -1034,3 +1034,57 @@ test "a dual-coded row is refused just if its region is the country's name" with
     expect run_command(series_of_uk + links).exit_code == 0
   })
 }
+
+fn lacking_line(count: Int, example: Str) -> Text {
+  "recast: tables that the country lacks: {count}, such as {example}\n"
+}
+
+test "a region that's left out of every table isn't taken for zero" with scenarios {
+  with_tool(() => {
+    write_records(thirty_each)
+    write_figures("N,1991,52,20\nN,1991,99,4\n")
+    expect run_command(series_of_uk) == CommandResult {
+      stdout: header + """
+        N,1991,47,20,exact,,direct,
+        N,1991,,4,exact,,unassigned,99
+        UK,1991,47,,missing,20,direct,
+        UK,1991,,,missing,4,unassigned,99
+
+        """,
+      stderr: "recast: old code 99 has no dual-coded records. Unassigned: 4 in 1 table\n"
+        + lacking_line(1, "S in 1991"),
+    }
+  })
+}
+
+test "a year's count is missing with another year's tables or without" with scenarios {
+  earlier = each("", "N,1990,52,10\nS,1990,52,20\n")
+  with_tool(() => {
+    write_records(thirty_each)
+    write_figures("{earlier}N,1991,52,20\n")
+    result = run_command(series_of_uk)
+    expect result.stdout.ends_with("\nUK,1991,47,,missing,20,direct,\n")
+    expect result.stderr == lacking_line(1, "S in 1991")
+  })
+}
+
+test "records that are set aside, or have a count of 0, add no region to the country"
+    with scenarios {
+  with_tool(() => {
+    write_records("N,52,47,30\nS,52,47,0\nW,52,95,3\n")
+    write_links("52,47\n")
+    write_figures("N,1990,52,7\n")
+    expect run_command("{series_with_links} --country UK") == CommandResult {
+      stdout: header + "N,1990,47,7,exact,,linked,\nUK,1990,47,7,exact,,linked,\n",
+      stderr: "recast: old code 52 has records that follow no link. Set aside: 3 of 33\n",
+    }
+  })
+}
+
+test "the first table that's lacking is by region, and then by year" with scenarios {
+  with_tool(() => {
+    write_records("W,52,47,30\nS,52,47,1\nN,52,47,1\nE,52,47,1\n")
+    write_figures("S,999,52,1\nN,1991,52,1\nE,1991,52,1\nE,1000,52,1\nE,999,52,1\n")
+    expect run_command(series_of_uk).stderr == lacking_line(7, "N in 999")
+  })
+}
