@@ -76,7 +76,7 @@ spec fn is_country_table(
 }
 
 // If a region's figure is missing or withheld, or it has no row or no table for it, the country has
-// no count wherever that figure could have gone.
+// no count wherever that figure could have gone. That goes for a region with only kept records too.
 pub proof fn unknowns_leave_no_count(
   table: NewTable,
   tables: OldTables,
@@ -88,9 +88,9 @@ pub proof fn unknowns_leave_no_count(
   new_code: Text,
 ) {
   require is_country_table(table, tables, year, evidence, min_records)
-  require tables.by_region.has(region)
+  require tables.by_region.has(region) or evidence.has_kept_records(region)
 
-  spec figures = tables.by_region[region].get(year)?.figures else Map()
+  spec figures = tables.by_region.get(region)?.get(year)?.figures else Map()
 
   require figures.get(old_code) is not some(:published(_))
 
@@ -101,7 +101,7 @@ pub proof fn unknowns_leave_no_count(
         or table.cells.get(new_code)?.count() is none)
   }
 
-  prove tables.by_region.keys().has(region)
+  prove tables.by_region.keys().has(region) == tables.by_region.has(region)
   if evidence.crosswalk(region, min_records) returns crosswalk
       and recast(figures, crosswalk) returns _ {
     own = table_of(tables, region, year, evidence, min_records)

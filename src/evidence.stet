@@ -207,6 +207,10 @@ pub fn Evidence.regions(self) -> List<Text> { @by_region.keys() }
 
 pub fn Evidence.has_region(self, region: Str) -> Bool { @by_region.has(region) }
 
+pub spec fn Evidence.has_kept_records(self, region: Text) -> Bool {
+  any record in @records { record.region == region }
+}
+
 // How many of an old code's businesses were set aside, and how many it has in all.
 pub fn Evidence.set_aside_of(self, old_code: Str) -> (Int, Int) {
   claim result.0 == coded_as(@set_aside_records, none, old_code)

@@ -227,8 +227,30 @@ fn model_sum(rows: [List<Text>], regions: Int) -> Text {
   ",{gap}{if is_estimate { "+estimated" } else { "" }},{total},{basis}"
 }
 
-fn model_country(series: Str, old_rows: [Row]) -> Text {
-  regions = Set.of(old_rows.map(row => row.region)).size
+fn model_regions(records: [Record], links: List<Link>?, rows: [Row]) -> List<Region> {
+  Region.all.filter(
+    region => rows.any(row => row.region == region)
+      or kept(records, links).any(record => record.region == region and record.count > 0)
+  )
+}
+
+// The report's line about the tables that the country lacks, if it lacks any.
+fn model_lacking(regions: [Region], rows: [Row]) -> List<Text> {
+  var lacking = List<Text>()
+  for region in regions {
+    for year in [1990, 1991] {
+      in_year = rows.filter(row => row.year == year)
+      if not in_year.is_empty() and not in_year.any(row => row.region == region) {
+        lacking.push("{region.name} in {year}")
+      }
+    }
+  }
+
+  first = lacking.first() else return []
+  ["tables that the country lacks: {lacking.size}, such as {first}"]
+}
+
+fn model_country(series: Str, regions: Int) -> Text {
   var text = ""
   for year in 1990..=1991 {
     in_year = csv.rows(series, ',').filter(cells => cells[1] == "{year}")
@@ -250,7 +272,7 @@ fn model_country(series: Str, old_rows: [Row]) -> Text {
   text
 }
 
-test "the country adds its tables to the series, as in the model, and nothing to the report" (
+test "the country adds its tables to the series, and those that it lacks to the report" (
   records: List<Record>,
   drawn_links: List<Link>,
   drawn: List<Row>,
@@ -259,8 +281,12 @@ test "the country adds its tables to the series, as in the model, and nothing to
   links = each(none, some(drawn_links))
   rows = without_repeats(drawn)
   plain = run_all(dual_text(records), table_text(rows), threshold, links, has_country: false)
+  regions = model_regions(records, links, rows)
   expect run_all(dual_text(records), table_text(rows), threshold, links, has_country: true)
-    == Written { ..plain, series: plain.series + model_country(plain.series, rows) }
+    == Written {
+      series: plain.series + model_country(plain.series, regions.size),
+      report: plain.report + model_lacking(regions, rows),
+    }
 }
 
 test "each year, the country holds as many businesses as the regions do" (
@@ -289,10 +315,10 @@ test "no count of the country's depends on a figure or a table that isn't known"
   links = each(none, some(drawn_links))
   rows = without_repeats(drawn)
   var revealed = List<Row>()
-  for row in rows {
+  for region in model_regions(records, links, rows) {
     for code in OldCode.all {
       for year in [1990, 1991] {
-        revealed.push(Row { ..row, year, code, entry: :number(hidden) })
+        revealed.push(Row { region, year, code, entry: :number(hidden) })
       }
     }
   }
