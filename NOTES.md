@@ -1,16 +1,7 @@
 # Notes
 
 ## Open questions
-The ticket for `--country` leaves these open. Each has the answer that the program gives today.
-
-- **What is the country's count where a region's is blank?** It's blank too, by rule 3, and marked as
-  missing or withheld. What the regions do show, in `count` or `partial_count`, is added up in its
-  `partial_count`. The same goes for an unassigned code that some region's table has no row for.
-- **What if a region has tables for some years, but none for this one?** Its figures are missing, so
-  all the country's counts for that year are blank. The files can't show that a region didn't exist
-  yet, or had been merged. If so, write in its zeros.
-- **Is a region that's only in the dual-coded records part of the country?** No. The country is the
-  regions that the old tables name, so a run on some of them adds up just those.
+None.
 
 ## Rules that must always hold
 1. No business is lost or invented: for every region and year, the new counts plus the unassigned
@@ -38,9 +29,11 @@ The ticket for `--country` leaves these open. Each has the answer that the progr
 13. With links, each table has a row for each new code in the links, and for no other new code.
 14. In each year, the country's rows hold just as many businesses as the regions' rows do together.
     They're added up from those rows, and nothing is split or rounded again.
-15. The regions' rows and the report are the same with `--country` as without it.
-16. With `--country`, no region of the old tables is called `Total`, in any letter case, and neither they
-    nor any dual-coded row has the country's name as its region.
+15. The regions' rows are the same with `--country` as without it. So is the report, but for a last
+    line about the tables that the country lacks.
+16. No country is written if an old table has a region of `Total`, in any letter case, or if an old
+    table or any dual-coded row has a region with the country's name.
+17. The country has a count only where every region of the old tables or the kept records has one.
 
 ## Other rules
 - Evidence is thin below 10 dual-coded records of one old code. `--min-records` changes that.
@@ -87,6 +80,13 @@ The ticket for `--country` leaves these open. Each has the answer that the progr
 - A file at `--out` has an old table's header if its first row is CSV with those four columns, even if
   it has one of them twice, or other headings that aren't UTF-8. So dual-coded records with a `year`
   and a `count` are spared too. Only that row is read, but it's held in memory however long it is.
+- Where a region's count is blank, the country's is too, and is marked as missing or withheld. What
+  the regions do show, in `count` or `partial_count`, is added up in its `partial_count`. The same
+  goes for an unassigned code that some region's table has no row for.
+- A region that has no table for a year is missing then, so all the country's counts for that year are
+  blank. The files can't show that a region didn't exist yet, or had been merged.
+- The country's years are those that any old table has. With no rows in the old tables, it has none,
+  and so lacks no tables.
 - The country's name is compared as regions are, so `uk` isn't `UK`. Without `--country`, an old
   table's `Total` is a region like any other.
 - If the country's name isn't UTF-8, its stray bytes are written as private-use characters, and it

@@ -114,19 +114,25 @@ link that's been left out:
 With `series --country NAME`, the last region is followed by a table for each year of the old tables,
 with NAME as its region. It has a row for each new code, and for each old code that has an unassigned
 row that year. Each row is the sum of the regions', and nothing is split or rounded again. It's an
-estimate if any of theirs is, and has the weakest of their bases. The report doesn't change.
+estimate if any of theirs is, and has the weakest of their bases.
 
     Country,1990,10.7,,missing,20,direct,
     Country,1990,47.9,,withheld+estimated,19,national,
     Country,1990,95.2,6,estimated,,national,
     Country,1990,,,missing,4,unassigned,99.0
 
-The country has a `count` only if every region of the old tables has one. Otherwise the row is marked
-as withheld if any region's is, or else as missing, and `partial_count` adds up the regions' counts
-and partial counts. That includes:
+The country is the regions of the old tables, and every region with a kept dual-coded record whose
+count is above 0. It has a `count` only if each of them has one. Otherwise the row is marked as
+withheld if any region's is, or else as missing, and `partial_count` adds up the regions' counts and
+partial counts. That includes:
 - an unassigned code that some region's table has no row for, as South has none for 99.0
 - every row of a year for which some region has no table. If the region didn't exist then, write in
-  its zeros.
+  its zeros. One with no tables at all is missing in every year, and gets no rows of its own.
+
+If any tables are lacking, the report ends with a line that counts them, one for each region and year.
+It names the first, by region and then year. That's all that `--country` adds to the report.
+
+    recast: tables that the country lacks: 1, such as South in 1991
 
 NAME is taken without the spaces around it. Nothing is written if:
 - it's blank, or ends in `.csv` in any letter case, as when it's forgotten before `old*.csv` (exit
@@ -141,8 +147,8 @@ The proofs start from the links, records and figures that were read, and end at 
 table. They have two limits that several rules share:
 - An unassigned old code flows to no new code, unless it has several links. So a count can be `exact`,
   in a region or in the country, and still lack some of that code's businesses.
-- The country is just the regions that the old tables name. It's too small if they leave one out
-  altogether, and too large if one is a total of others.
+- The country is just the regions that the old tables or the kept records name. It's too small if both
+  leave one out, and too large if one is a total of others under a name that isn't refused.
 
 **The shares,** proved for any records and links (src/evidence.stet, src/shares.stet):
 - Each record is counted under its own region and codes. With links, it's set aside just if it
@@ -186,7 +192,8 @@ table. They have two limits that several rules share:
 - The only mark that it adds is `missing`, where a region has no table that year, or no row for an
   unassigned code.
 - If a region's figure is missing or withheld, or has no row or table, the country's count is blank
-  for each new code that the figure flows to, and in any unassigned row of its old code.
+  for each new code that the figure flows to, and in any unassigned row of its old code. That goes
+  for a region that's only in the kept records too.
 - It adds nothing to the report's unassigned amounts.
 - Adding it up is refused just if a region has exactly its name, or a year's total is too large.
 

@@ -3,7 +3,15 @@ import ./evidence { Evidence, is_total }
 import ./old_tables { OldTables, YearTable }
 import ./recast { Cell, Mark, NewTable, has_mark, known_at, known_sum, published_sum }
 
-pub type Country { pub readonly name: Text, pub readonly sums: Map<Int, NewTable> = Map() }
+pub type Country {
+  pub readonly name: Text,
+  pub readonly regions: List<Text>,  // In order. Some may have no tables.
+  pub readonly sums: Map<Int, NewTable> = Map(),
+}
+
+pub spec fn is_in_country(region: Text, tables: OldTables, evidence: Evidence) -> Bool {
+  tables.by_region.has(region) or evidence.has_kept_records(region)
+}
 
 pub type Refusal =
   | name_is_a_region
@@ -76,6 +84,11 @@ pub fn Country.new(name: Str, tables: OldTables, evidence: Evidence) -> Country 
       or (any region, _ in tables.by_region { is_total(region) })
       or any year: Int { old_total(tables, year) > Int.max_value() })
   claim if succeeds { result.name == name and result.sums.is_empty() }
+  claim if succeeds {
+    every region: Text {
+      result.regions.has(region) == is_in_country(region, tables, evidence)
+    }
+  }
 
   if tables.by_region.has(name) { fail Refusal.name_is_a_region }
   if evidence.named_regions.has(name) { fail Refusal.name_is_in_the_records }
@@ -88,7 +101,9 @@ pub fn Country.new(name: Str, tables: OldTables, evidence: Evidence) -> Country 
     if totals[year] > Int.max_value() { fail Refusal.too_many_in(year) }
   }
 
-  Country { name }
+  without_tables =
+    evidence.regions_with_kept_records().filter(region => not tables.by_region.has(region))
+  Country { name, regions: (tables.by_region.keys() + without_tables).sorted() }
 }
 
 // Whether the country's table for a year has gained another's amounts and marks, and no others.
@@ -104,7 +119,7 @@ pub spec fn has_gained(before: NewTable?, after: NewTable?, table: NewTable?) ->
 
 // Call this once for each table of each region.
 pub fn Country.add(edit self, year: Int, table: NewTable) {
-  claim @name == old @name
+  claim @name == old @name and @regions == old @regions
   claim has_gained((old @sums).get(year), @sums.get(year), table)
   claim every other: Int {
     other == year or identical(@sums.get(other), (old @sums).get(other))
@@ -114,6 +129,20 @@ pub fn Country.add(edit self, year: Int, table: NewTable) {
 }
 
 pub fn Country.years(self) -> List<Int> { @sums.keys().sorted() }
+
+// How many tables the regions lack, in the years that have been added, and the first of them.
+pub data Lacking { tables: Int, region: Text, year: Int }
+
+pub fn Country.lacking(self, tables: OldTables) -> Lacking? {
+  years = @years()
+  count = @regions.sum(region => years.size - (tables.by_region.get(region)?.size else 0))
+  for region in @regions {
+    year = years.first_where(year => tables.figures_of(region, year) is none) else continue
+    return Lacking { tables: count, region, year }
+  }
+
+  none
+}
 
 // Whether just the chosen cells have gained a gap, and nothing else has changed.
 spec fn are_marked(
@@ -133,12 +162,19 @@ spec fn are_marked(
 }
 
 // Whether this is the gap that's due on a row of the sum, because some region has no row to add.
-pub spec fn is_left_out(sum: NewTable, tables: OldTables, year: Int, sign: Sign) -> Bool {
+pub spec fn is_left_out(
+  sum: NewTable,
+  tables: OldTables,
+  is_region: fn(Text) -> Bool,
+  year: Int,
+  sign: Sign,
+) -> Bool {
   match sign {
-    :new_code(code, :gap) => sum.cells.has(code)
-      and any _, years in tables.by_region { not years.has(year) }
-    :unassigned(code, :gap) => sum.unassigned.has(code) and any _, years in tables.by_region {
-      not (years.get(year) is some(table) and table.figures.has(code))
+    :new_code(code, :gap) => sum.cells.has(code) and any region: Text {
+      is_region(region) and tables.by_region.get(region)?.has(year) != true
+    }
+    :unassigned(code, :gap) => sum.unassigned.has(code) and any region: Text {
+      is_region(region) and tables.by_region.get(region)?.get(year)?.figures.has(code) != true
     }
     else => false
   }
@@ -164,15 +200,16 @@ pub fn Country.table(self, year: Int, tables: OldTables) -> NewTable {
   claim every amount: Amount { amount_in(result, amount) == amount_in(@sums[year], amount) }
   claim every sign: Sign {
     has_sign(result, sign)
-      == (has_sign(@sums[year], sign) or is_left_out(result, tables, year, sign))
+      == (has_sign(@sums[year], sign)
+        or is_left_out(result, tables, region => @regions.has(region), year, sign))
   }
 
   var table = @sums[year]
-  lacks_a_region = tables.by_region.any((_, years) => not years.has(year))
+  lacks_a_region = @regions.any(region => tables.figures_of(region, year) is none)
   mark_missing(edit table.cells, _ => lacks_a_region)
   mark_missing(
     edit table.unassigned,
-    code => tables.by_region.any((_, years) => years.get(year)?.figures.has(code) != true),
+    code => @regions.any(region => tables.figures_of(region, year)?.has(code) != true),
   )
 
   table

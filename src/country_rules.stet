@@ -51,6 +51,16 @@ spec fn table_of(
   recast_in(region, try tables.by_region.get(region), year, evidence, min_records)
 }
 
+spec fn is_lacking(
+  table: NewTable,
+  tables: OldTables,
+  evidence: Evidence,
+  year: Int,
+  sign: Sign,
+) -> Bool {
+  is_left_out(table, tables, region => is_in_country(region, tables, evidence), year, sign)
+}
+
 // Whether a table is the sum of all the regions' for the year, with a gap wherever one of them has
 // no row to add. It holds just the published old counts, as theirs do together.
 spec fn is_country_table(
@@ -69,10 +79,34 @@ spec fn is_country_table(
     })
     and every sign: Sign {
       has_sign(table, sign)
-        == (is_left_out(table, tables, year, sign) or any region in regions {
+        == (is_lacking(table, tables, evidence, year, sign) or any region in regions {
           has_sign(table_of(tables, region, year, evidence, min_records), sign)
         })
     }
+}
+
+proof fn sum_gives_country_table(
+  country: Country,
+  tables: OldTables,
+  year: Int,
+  evidence: Evidence,
+  min_records: MinRecords,
+) {
+  require is_sum_of(
+    country.sums.get(year),
+    tables,
+    tables.by_region.keys(),
+    year,
+    evidence,
+    min_records,
+  )
+  require every region: Text {
+    country.regions.has(region) == is_in_country(region, tables, evidence)
+  }
+
+  claim if country.sums.has(year) and country.table(year, tables) returns table {
+    is_country_table(table, tables, year, evidence, min_records)
+  }
 }
 
 // If a region's figure is missing or withheld, or it has no row or no table for it, the country has
@@ -107,13 +141,13 @@ pub proof fn unknowns_leave_no_count(
     own = table_of(tables, region, year, evidence, min_records)
     if not evidence.assigns(old_code) and table.unassigned.has(old_code) {
       gap = Sign.unassigned(old_code, :gap)
-      prove has_sign(own, gap) or is_left_out(table, tables, year, gap)
+      prove has_sign(own, gap) or is_lacking(table, tables, evidence, year, gap)
       prove has_sign(table, gap)
     }
 
     if crosswalk.get(old_code)?.reaches(new_code) == true and table.cells.has(new_code) {
       gap = Sign.new_code(new_code, :gap)
-      prove has_sign(own, gap) or is_left_out(table, tables, year, gap)
+      prove has_sign(own, gap) or is_lacking(table, tables, evidence, year, gap)
       prove has_sign(table, gap)
     }
   }

@@ -76,6 +76,10 @@ pub type Evidence {
   }
   claim are_tallies_of(@national, @records, none)
   claim every region: Text { are_tallies_of(@by_region.get(region), @records, region) }
+  claim every region: Text {
+    (@by_region.get(region)?.is_empty() == false)
+      == any record in @records { record.region == region }
+  }
   claim are_tallies_of(@set_aside, @set_aside_records, none)
 
 // With no table of links, any pair of codes is allowed.
@@ -209,6 +213,12 @@ pub fn Evidence.has_region(self, region: Str) -> Bool { @by_region.has(region) }
 
 pub spec fn Evidence.has_kept_records(self, region: Text) -> Bool {
   any record in @records { record.region == region }
+}
+
+pub fn Evidence.regions_with_kept_records(self) -> List<Text> {
+  claim every region: Text { result.has(region) == @has_kept_records(region) }
+
+  @by_region.keys().filter(region => not @by_region[region].is_empty())
 }
 
 // How many of an old code's businesses were set aside, and how many it has in all.

@@ -761,9 +761,10 @@ test "the country never takes a figure that a region lacks for zero" with scenar
   })
 }
 
-test "the country is the regions of the old tables, in any of their years" with scenarios {
+test "a region is missing from the country in just the years that it has no table for"
+    with scenarios {
   with_tool(() => {
-    write_records("North,15,10,12\nSouth,15,10,1\nWest,15,10,1\n")
+    write_records("North,15,10,12\nSouth,15,10,1\n")
     write_figures("North,1991,15,5\nSouth,1990,15,6\nSouth,1991,15,4\n")
     expect run_command(series_with_country) == CommandResult {
       stdout: header + """
@@ -774,6 +775,7 @@ test "the country is the regions of the old tables, in any of their years" with 
         Country,1991,10,9,exact,,direct,
 
         """,
+      stderr: lacking_line(1, "North in 1990"),
     }
 
     write_figures("")

@@ -23,6 +23,12 @@ pub type OldTables { pub readonly by_region: Map<Text, Map<Int, YearTable>> = Ma
 
 pub fn OldTables.new() -> OldTables { OldTables {} }
 
+pub fn OldTables.figures_of(self, region: Str, year: Int) -> read OldTable? {
+  from self
+
+  @by_region.get(region)?.get(year)?.figures
+}
+
 pub fn is_old_header(headings: [Text]) -> Bool {
   has_columns(headings, ["region", "year", "old_code", "count"])
 }

@@ -1,6 +1,7 @@
 // What the person who ran the command should know: what couldn't be assigned, the records that were
-// set aside, the columns that may hold counts but weren't read, and the signs of a region or a code
-// that's spelled differently from one kind of file to another.
+// set aside, the columns that may hold counts but weren't read, the tables that the country lacks,
+// and the signs of a region or a code that's spelled differently from one kind of file to another.
+import ./country { Lacking }
 import ./evidence { Crosswalk, Evidence }
 import ./figures { Figure }
 import ./recast { Cell, OldTable }
@@ -19,6 +20,7 @@ pub type Report {
   regions_without_records: List<Text> = [],
   absent_rows: Int = 0,
   first_absent_row: Text? = none,
+  lacking: Lacking? = none,
 }
 
 // What the report adds up for each unassigned old code.
@@ -120,6 +122,8 @@ pub fn Report.note_absent_rows(
   }
 }
 
+pub fn Report.note_lacking_tables(edit self, take lacking: Lacking?) { @lacking = lacking }
+
 fn Unassigned.tables(self) -> Int { @published + @unknown }
 
 fn Unassigned.amounts(self) -> Text {
@@ -199,6 +203,10 @@ pub fn Report.lines(self, evidence: Evidence) -> List<Text> {
 
   if @first_absent_row is some(example) {
     lines.push("figures that have no row count as missing: {@absent_rows}, such as {example}")
+  }
+
+  if @lacking is some(Lacking { tables, region, year }) {
+    lines.push("tables that the country lacks: {tables}, such as {region} in {year}")
   }
 
   lines

@@ -2,7 +2,8 @@
 part country_rules
 
 import ./country {
-  Amount, Country, Sign, amount_in, has_gained, has_sign, is_left_out, old_total, published_in,
+  Amount, Country, Sign, amount_in, has_gained, has_sign, is_in_country, is_left_out, old_total,
+  published_in,
 }
 import ./csv_text { csv_text }
 import ./evidence { Evidence, is_total }
@@ -62,7 +63,7 @@ fn write_region<E>(
   }
 
   // The country gains each of the region's tables, just once.
-  claim country?.name == (old country)?.name
+  claim country?.name == (old country)?.name and country?.regions == (old country)?.regions
   claim if succeeds and country is not none {
     every year: Int {
       has_gained(
@@ -86,7 +87,7 @@ fn write_region<E>(
       (code, measure) => in_years(years, in_order[..at], code, measure),
     )
 
-    invariant country?.name == (old country)?.name
+    invariant country?.name == (old country)?.name and country?.regions == (old country)?.regions
     invariant country is none or every other: Int {
       if in_order[..at].has(other) {
         has_gained(
@@ -136,7 +137,7 @@ fn write_regions<E>(
     )
   }
 
-  claim country?.name == (old country)?.name
+  claim country?.name == (old country)?.name and country?.regions == (old country)?.regions
   claim if succeeds and country is some(whole) {
     every year: Int {
       is_sum_of(whole.sums.get(year), tables, tables.by_region.keys(), year, evidence, min_records)
@@ -152,7 +153,7 @@ fn write_regions<E>(
       (code, measure) => in_regions(tables, regions[..at], code, measure),
     )
 
-    invariant country?.name == (old country)?.name
+    invariant country?.name == (old country)?.name and country?.regions == (old country)?.regions
     invariant country is none or every year: Int {
       is_sum_of(country?.sums.get(year), tables, regions[..at], year, evidence, min_records)
     }
@@ -178,7 +179,9 @@ pub fn write_series<E>(
   add: fn([u8]) fails E,
 ) {
   proved require if country is some(whole) {
-    whole.sums.is_empty() and not tables.by_region.has(whole.name)
+    whole.sums.is_empty() and not tables.by_region.has(whole.name) and every region: Text {
+      whole.regions.has(region) == is_in_country(region, tables, evidence)
+    }
   }
 
   // No totals are added into the country, and its own records are no evidence.
@@ -198,7 +201,7 @@ pub fn write_series<E>(
     }
   }
 
-  // The report has the regions' unassigned figures, and nothing from the country.
+  // The report has the regions' unassigned figures, and none of the country's.
   claim if succeeds {
     has_noted(
       old report,
@@ -210,5 +213,16 @@ pub fn write_series<E>(
 
   add(header)
   write_regions(tables, evidence, min_records, edit report, edit country, add)
-  if country is some(whole) { write_country(whole, tables, add) }
+  if country is some(whole) {
+    prove every year: Int {
+      if whole.sums.has(year) and whole.table(year, tables) returns table {
+        is_country_table(table, tables, year, evidence, min_records)
+      }
+    } by {
+      sum_gives_country_table(whole, tables, year, evidence, min_records)
+    }
+
+    report.note_lacking_tables(whole.lacking(tables))
+    write_country(whole, tables, add)
+  }
 }
