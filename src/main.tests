@@ -1090,3 +1090,46 @@ test "the first table that's lacking is by region, and then by year" with scenar
     expect run_command(series_of_uk).stderr == lacking_line(7, "N in 999")
   })
 }
+
+fn unread_marks_line(names: Str) -> Text {
+  "recast: marks in the old tables are read only from count. Not read: {names}\n"
+}
+
+test "a mark in a column of its own isn't passed over in silence" with scenarios {
+  with_tool(() => {
+    write_records(thirty_each)
+    write_file("old", "region,year,old_code,count,flag\nN,1990,52,0,withheld\n")
+    expect run_command("series -d dual old") == CommandResult {
+      stdout: header + "N,1990,47,0,exact,,direct,\n",
+      stderr: unread_marks_line("flag"),
+    }
+  })
+}
+
+test "the line about the old tables' columns comes before the records that were set aside"
+    with scenarios {
+  with_tool(() => {
+    write_records("N,52,47,30\nS,52,47,0\nW,52,95,3\n")
+    write_links("52,47\n")
+    write_file("old", "region,year,old_code,count,flag\nN,1990,52,7,p\n")
+    expect run_command("{series_with_links} --country UK") == CommandResult {
+      stdout: header + "N,1990,47,7,exact,,linked,\nUK,1990,47,7,exact,,linked,\n",
+      stderr: unread_marks_line("flag")
+        + "recast: old code 52 has records that follow no link. Set aside: 3 of 33\n",
+    }
+  })
+}
+
+const quality_refusal =
+  "there's a column called \"quality\", but marks in the old tables are read only from count"
+
+test "a series that's recast again doesn't lose its marks" with scenarios {
+  with_tool(() => {
+    write_records("N,47,A,30\n")
+    write_file(
+      "old",
+      header.replace("new_code", "old_code") + "N,1990,47,75,estimated,,regional,\n",
+    )
+    expect_mistake("series --dual dual old", "old:1: {quality_refusal}")
+  })
+}
