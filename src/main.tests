@@ -322,8 +322,8 @@ test "the list of shares names a column that isn't read too, but never the year"
   })
 }
 
-// A column of the dual-coded records, and how the report lists it if it isn't read.
-data DualColumn { heading: Text, listed_as: Text? = none }
+// A column of an input, and how the report lists it if it isn't read.
+data FileColumn { heading: Text, listed_as: Text? = none }
 
 table OtherColumn | heading: Str          | listed_as: Str {
   businesses      | "businesses"          | "businesses"
@@ -331,11 +331,15 @@ table OtherColumn | heading: Str          | listed_as: Str {
   quoted          | "\"size, in staff\""  | "size, in staff"
   near_count      | "counts"              | "counts"
   near_year       | "years"               | "years"
+  near_quality    | "qualities"           | "qualities"
+  capital         | "Businesses"          | "Businesses"
+  repeat          | " businesses "        | "businesses"
+  line_break      | "\"in\nstaff\""       | "in\\x0astaff"
   blank           | ""                    | "(no name)"
   space           | " "                   | "(no name)"
 }
 
-fn write_dual(columns: [DualColumn]) {
+fn write_dual(columns: [FileColumn]) {
   headings = columns.map(column => column.heading)
   write_file("dual", headings.join(",") + "\n" + columns.map(_ => "52").join(",") + "\n")
 }
@@ -349,11 +353,11 @@ test "without a count column, the report begins with just the columns that aren'
   var headings: List<Text> = ["region", " Old_Code", "new_code"]
   if has_count { headings.push("COUNT ") }
   if has_year { headings.push("Year") }
-  read_columns = headings.map(heading => DualColumn { heading })
+  read_columns = headings.map(heading => FileColumn { heading })
 
   var rng = random.new(seed)
   var columns = read_columns
-    + others.map(other => DualColumn { heading: other.heading, listed_as: other.listed_as })
+    + others.map(other => FileColumn { heading: other.heading, listed_as: other.listed_as })
   rng.shuffle(edit columns)
   listed = columns.filter_map(column => column.listed_as)
   first_line = if has_count or listed.is_empty() { "" } else { unread_line(listed.join(", ")) }
@@ -1131,5 +1135,74 @@ test "a series that's recast again doesn't lose its marks" with scenarios {
       header.replace("new_code", "old_code") + "N,1990,47,75,estimated,,regional,\n",
     )
     expect_mistake("series --dual dual old", "old:1: {quality_refusal}")
+  })
+}
+
+// A table with no rows, or with one for this year.
+fn write_old_table(name: Str, headings: [Text], year: Int?) {
+  row = year.map(number => headings.map(_ => "{number}").join(",") + "\n") else ""
+  write_file(name, headings.join(",") + "\n" + row)
+}
+
+// The columns that aren't read, and where each goes among an old table's four.
+data TableLayout { others: List<(OtherColumn, u8)>, has_row: Bool }
+
+test "the report names each unread column of any old table once, in the order first met" (
+  layouts: [TableLayout; 3],
+  has_dual_id: Bool,
+) with scenarios {
+  command = "series -d dual --country UK 0 1 2"
+  with_tool(() => {
+    write_file(
+      "dual",
+      "region,old_code,new_code,{if has_dual_id { "id" } else { "count" }}\nN,52,47,1\n",
+    )
+    for at, layout in layouts {
+      write_old_table("{at}", old_table_columns, if layout.has_row { at } else { none })
+    }
+
+    plain = run_command(command)
+    first_line = if has_dual_id { unread_line("id") } else { "" }
+    later_lines = plain.stderr.strip_prefix(first_line) else panic("that line comes first")
+    expect plain.exit_code == 0 and not later_lines.contains("Not read")
+
+    var listed = List<Text>()
+    for at, layout in layouts {
+      var columns = old_table_columns.map(name => FileColumn { heading: " {name.upper_ascii()}" })
+      for (other, place) in layout.others {
+        column = FileColumn { heading: other.heading, listed_as: other.listed_as }
+        columns.insert(Int(place) % (columns.size + 1), column)
+      }
+
+      for name in columns.filter_map(column => column.listed_as) { listed.push_unique(name) }
+      headings = columns.map(column => column.heading)
+      write_old_table("{at}", headings, if layout.has_row { at } else { none })
+    }
+
+    line = if listed.is_empty() { "" } else { unread_marks_line(listed.join(", ")) }
+    expect run_command(command)
+      == CommandResult { ..plain, stderr: first_line + line + later_lines }
+  })
+}
+
+test "a quality column is refused in any old table, however it's written" with scenarios {
+  heading = each("quality", "QUALITY", " Quality\u{a0}", "\"quality\"")
+  with_tool(() => {
+    for place in 0..=4 {
+      var headings = copy old_table_columns
+      headings.insert(place, heading)
+      write_old_table("later", headings, if place % 2 == 0 { 1991 } else { none })
+      expect_mistake("series -d dual old later", "later:1: {quality_refusal}")
+    }
+  })
+}
+
+test "the dual-coded records and the links can have a quality column" with scenarios {
+  with_tool(() => {
+    write_file("dual", "region,old_code,new_code,count,quality\nNorth,52,47,1,good\n")
+    write_file("links", "old_code,new_code,quality\n52,47,good\n")
+    write_file("old", hundred_in_north)
+    expect run_command(series_with_links)
+      == CommandResult { stdout: header + "North,1990,47,100,exact,,linked,\n" }
   })
 }
