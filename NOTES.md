@@ -34,6 +34,7 @@ None.
 16. No country is written if an old table has a region of `Total`, in any letter case, or if an old
     table or any dual-coded row has a region with the country's name.
 17. The country has a count only where every region of the old tables or the kept records has one.
+18. If a series is written while an old table's column goes unread, the report names that column.
 
 ## Other rules
 - Evidence is thin below 10 dual-coded records of one old code. `--min-records` changes that.
@@ -67,6 +68,7 @@ None.
 - The first mistake in a file stops the run before anything is written. These are mistakes:
   - a blank region or code, or a figure that's given twice
   - two columns with the same name, if it's one that's read
+  - an old table's column called `quality`, even if it's empty. The other files can have one
   - a second header row, as when files are joined, since its columns may be in another order
   - a count of `-`, which means zero in some tables and "not available" in others
   - a count in the dual-coded records that's missing or withheld
@@ -102,6 +104,8 @@ None.
   list of shares.
 - The report lists unread columns in the header's order, as they're written but without the spaces
   around them, and with control characters escaped. One with no name is `(no name)`.
+- An old table's unread column is listed even if the table has no rows. Names that differ in letter
+  case are both listed, so `flag` and `Flag` are two.
 - The report follows the output. If standard error can't be written, the report is lost and the run
   still succeeds. The output has a row for each unassigned figure, but no sign of an unread column.
 - Standard output isn't compared with the inputs, so `>> old.csv` adds the series to that table.

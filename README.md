@@ -41,12 +41,19 @@ and 3 if the output couldn't be written.
 table's four columns. So `--out old*.csv`, with the output's name forgotten, harms nothing.
 
 ## Input
-Files are CSV in UTF-8, with a header row. Columns can be in any order, and others are ignored.
+Files are CSV in UTF-8, with a header row. Columns can be in any order, and others aren't read.
 
 - **Old tables,** in any number of files, have `region,year,old_code,count`. A count is a whole
   number, or is missing (blank, `..`, `...`, `:`, `NA`, `missing`) or withheld (`x`, `c`, `*`,
   `withheld`). A code that has no row in a region's year is missing too. Leave out rows of totals,
   which would be taken for a code.
+  - Marks are read only from `count`. A column called `quality` is a mistake, so a series can't be
+    recast a second time with its marks lost.
+  - Any other columns are listed in one line of the report, each name once. It comes first, or just
+    after the line about the records' unread columns. If one holds marks, move them into `count`.
+
+        recast: marks in the old tables are read only from count. Not read: flag, label
+
 - **Dual-coded records** have `region,old_code,new_code`, with a row for each business. With a
   column called `count`, a row stands for that many.
   - A code that isn't known is a mistake: blank, `NA`, `missing`, `withheld`, `..`, `...`, `:` or

@@ -19,7 +19,10 @@ fn YearTable.add(edit self, code: Str, figure: Figure) -> Bool {
   true
 }
 
-pub type OldTables { pub readonly by_region: Map<Text, Map<Int, YearTable>> = Map() }
+pub type OldTables {
+  pub readonly by_region: Map<Text, Map<Int, YearTable>> = Map(),
+  pub readonly unread_columns: Set<Text> = Set(),  // In the order first met.
+}
 
 pub fn OldTables.new() -> OldTables { OldTables {} }
 
@@ -39,6 +42,20 @@ pub fn OldTables.add_file(edit self, text: Str) {
   year_column = rows.column("year")
   code_column = rows.column("old_code")
   count_column = rows.column("count")
+
+  // A series has its marks there. Any other column may hold some, but the file can't show that.
+  if rows.optional_column("quality") is not none {
+    fail rows.mistake(
+      "there's a column called \"quality\", but marks in the old tables are read only from count"
+    )
+  }
+
+  @unread_columns.extend(rows.other_headings([
+    region_column,
+    year_column,
+    code_column,
+    count_column,
+  ]))
 
   while rows.next() {
     region = rows.name(region_column)

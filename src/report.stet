@@ -1,6 +1,7 @@
 // What the person who ran the command should know: what couldn't be assigned, the records that were
-// set aside, the columns that may hold counts but weren't read, the tables that the country lacks,
-// and the signs of a region or a code that's spelled differently from one kind of file to another.
+// set aside, the columns that may hold counts or marks but weren't read, the tables that the
+// country lacks, and the signs of a region or a code that's spelled differently from one kind of
+// file to another.
 import ./country { Lacking }
 import ./evidence { Crosswalk, Evidence }
 import ./figures { Figure }
@@ -14,7 +15,8 @@ type Unassigned {
 }
 
 pub type Report {
-  unread_columns: List<Text> = [],
+  unread_columns: List<Text> = [],  // Of the dual-coded records.
+  unread_table_columns: List<Text> = [],
   tables: Int = 0,
   unassigned: Map<Text, Unassigned> = Map(),
   regions_without_records: List<Text> = [],
@@ -62,6 +64,10 @@ pub fn Report.new() -> Report {
 // Call this if the dual-coded records have no count column.
 pub fn Report.note_unread_columns(edit self, take headings: List<Text>) {
   @unread_columns = headings
+}
+
+pub fn Report.note_unread_table_columns(edit self, take headings: List<Text>) {
+  @unread_table_columns = headings
 }
 
 // Call this once for each table, even if it has nothing unassigned.
@@ -161,10 +167,9 @@ fn set_aside_line(old_code: Str, evidence: Evidence) -> Text {
   "old code {old_code} has records that follow no link. Set aside: {set_aside} of {all}"
 }
 
-fn unread_line(headings: [Text]) -> Text {
+fn unread_line(reason: Str, headings: [Text]) -> Text {
   names = headings.map(heading => if heading.is_empty() { "(no name)" } else { heading })
-  "the dual-coded records have no count column, so each row is one business. "
-    + "Not read: {names.join(", ")}"
+  "{reason}. Not read: {names.join(", ")}"
 }
 
 pub fn Report.lines(self, evidence: Evidence) -> List<Text> {
@@ -173,7 +178,16 @@ pub fn Report.lines(self, evidence: Evidence) -> List<Text> {
   }
 
   var lines = List<Text>()
-  if not @unread_columns.is_empty() { lines.push(unread_line(@unread_columns)) }
+  if not @unread_columns.is_empty() {
+    reason = "the dual-coded records have no count column, so each row is one business"
+    lines.push(unread_line(reason, @unread_columns))
+  }
+
+  if not @unread_table_columns.is_empty() {
+    lines.push(
+      unread_line("marks in the old tables are read only from count", @unread_table_columns)
+    )
+  }
 
   for old_code in evidence.set_aside.keys().sorted() {
     lines.push(set_aside_line(old_code, evidence))
