@@ -1206,3 +1206,21 @@ test "the dual-coded records and the links can have a quality column" with scena
       == CommandResult { stdout: header + "North,1990,47,100,exact,,linked,\n" }
   })
 }
+
+test "a share that's just halfway is rounded up" with scenarios {
+  with_tool(() => {
+    write_records("N,52,47,39\nN,52,95,120\nN,52,96,1\n")
+    expect run_command("shares --dual dual") == CommandResult {
+      stdout: """
+        region,old_code,new_code,records,all_records,share,basis
+        ,52,47,39,160,0.2438,national
+        ,52,95,120,160,0.7500,national
+        ,52,96,1,160,0.0063,national
+        N,52,47,39,160,0.2438,regional
+        N,52,95,120,160,0.7500,regional
+        N,52,96,1,160,0.0063,regional
+
+        """,
+    }
+  })
+}

@@ -77,7 +77,7 @@ test "the list matches the model" (
   expect listed_rows(records.reversed(), links?.reversed(), threshold) == listed
 }
 
-test "a share is its row's fraction, to the nearest of four places" (
+test "a share is its row's fraction, to the nearest of four places with halves going up" (
   records: List<Record>,
   drawn_links: List<Link>,
   threshold: Threshold,
@@ -92,6 +92,25 @@ test "a share is its row's fraction, to the nearest of four places" (
       (cells[3].to_int() else panic("a number"), cells[4].to_int() else panic("a number"))
     expect cells[5].size == 6 and cells[5][1] == '.'
     ten_thousandths = cells[5].replace(".", "").to_int() else panic("a number")
-    expect (ten_thousandths * all - part * 10_000).abs() * 2 <= all
+    expect -all < (ten_thousandths * all - part * 10_000) * 2 <= all
+  }
+}
+
+fn listed_share(records: Int, all_records: Int) -> Text {
+  var report = Report.new()
+  dual = "region,old_code,new_code,count\nN,a,p,{records}\nN,a,q,{all_records - records}\n"
+  crosswalk_rows("N", read_evidence(dual, edit report).crosswalk("N", 1))[0][5]
+}
+
+test "a half goes up, and one record fewer goes down, however many records there are" {
+  scale = each(2, 1_000_000_007, Int.max_value() / 20_000)
+  for (half, below, above) in [
+    (1, "0.0000", "0.0001"),
+    (125, "0.0062", "0.0063"),
+    (4_875, "0.2437", "0.2438"),
+    (19_999, "0.9999", "1.0000"),
+  ] {
+    expect listed_share(half * scale, 20_000 * scale) == above
+    expect listed_share(half * scale - 1, 20_000 * scale) == below
   }
 }
