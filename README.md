@@ -22,6 +22,8 @@ The last two lines are the report, which goes to standard error. To review the s
 
     $ tmp/main shares --dual example/dual.csv
 
+It rounds each exact share to four places, with halves going up.
+
 If the revision has an official table of where each old code may go, give it to either command, so
 that a miscoded record can't make a code a split (see [With links](#with-links)):
 

@@ -8,6 +8,9 @@ const header = "region,old_code,new_code,records,all_records,share,basis\n"
 // No record has a blank region, so this one gets the shares of the whole country.
 const whole_country = ""
 
+// This is only for reading. Counts are split by the whole numbers of records.
+type Share = Decimal(4)
+
 fn crosswalk_rows(region: Str, crosswalk: Crosswalk) -> List<[Text; 7]> {
   var rows = List<[Text; 7]>()
   for old_code in crosswalk.keys().sorted() {
@@ -15,15 +18,20 @@ fn crosswalk_rows(region: Str, crosswalk: Crosswalk) -> List<[Text; 7]> {
     if shares.is_undecided() { continue }
     all_records = shares.flows.sum(flow => flow.records)
     for flow in shares.flows {
-      // This is only for reading. Counts are split by the whole numbers of records.
-      share = if shares.basis is :linked { 1.0 } else { F64(flow.records) / F64(all_records) }
+      share: Share = if shares.basis is :linked {
+        1
+      } else {
+        Share.from_ratio(flow.records, all_records, :half_up)
+          else panic("shares rest on at least one record")
+      }
+
       rows.push([
         region,
         old_code,
         flow.new_code,
         "{flow.records}",
         "{all_records}",
-        share.to_fixed(4),
+        share.text(),
         shares.basis.name,
       ])
     }
