@@ -75,6 +75,17 @@ Files are CSV in UTF-8, with a header row. Columns can be in any order, and othe
   columns are ignored, even `count` and `year`. The header and the codes are read and refused like
   those of the dual-coded records.
 
+### Limits
+These slips in the files aren't refused, and can give a wrong figure that's marked `exact`:
+- **Totals under other names or codes** count twice. That goes for a region such as `All`, the
+  country's name in another spelling or letter case, and a subtotal such as 52 beside 52.1 and 52.2.
+- **Marks in unread columns** aren't used, so a count of 0 that's flagged `withheld` is an exact 0. The
+  report names such a column of an old table, but not of dual-coded records that have a `count`.
+- **Repeated records** all count, so a dual-coded row that's given twice can make thin evidence look
+  firm.
+- **Ditto marks** (`"`) are quotes in CSV. Two of them make one cell of all that's between, so in a
+  column that isn't read, they swallow rows.
+
 ## Output
 Each region and year has a row for each new code, and then one for each old code in its table that
 couldn't be assigned. Its `count` and `partial_count` columns add up to the published old counts.
@@ -108,7 +119,7 @@ in the links, and for no other.
 | several links, and no kept records | is unassigned. Each of its links may lack a part, so has a blank count and is marked as missing, or as withheld if the old figure is. But a figure of 0 gives each an exact 0. |
 | no links | is unassigned, whatever its records say, and marks no new code. |
 
-The report of both commands has a line for each old code with records set aside, after any line about
+The report of both commands has a line for each old code with records set aside, after any lines about
 unread columns. It counts businesses, out of all that the code has:
 
     recast: old code 52 has records that follow no link. Set aside: 3 of 43
@@ -204,7 +215,9 @@ table. They have two limits that several rules share:
   for each new code that the figure flows to, and in any unassigned row of its old code. That goes
   for a region that's only in the kept records too.
 - It adds nothing to the report's unassigned amounts.
-- Adding it up is refused just if a region has exactly its name, or a year's total is too large.
+- Adding it up is refused just if an old table or a dual-coded row has a region with exactly its name,
+  an old table has one that's recognized as a total, or a year's total is too large. No series is
+  written with such a region in the country, or with a kept record under the country's name.
 
 **Also proved:**
 - An old table's cell is only read as a count if it spells that number, so a blank or a mark isn't
@@ -213,23 +226,27 @@ table. They have two limits that several rules share:
   published counts over all regions and years. If any of its rows is missing or withheld, the line
   says that there's an unknown number.
 - No file is written but the output, and `--out` only once the system has said that it isn't an
-  input. Another program could still move a file between that check and the save. Standard output
-  isn't checked, so don't redirect it to an input.
+  input, and a search for an old table's header there has found none. That search is only tested.
+  Another program could still move a file between those checks and the save. Standard output isn't
+  checked, so don't redirect it to an input or an old table.
 
 **Only tested:**
 - Reading the files into links, records and tables, and passing on the options.
 - Which words are refused in the dual-coded records and the links, in any case and with any spaces,
-  and that they stop the run with a message.
+  and that they stop the run with a message. So too an old table's `quality` column.
 - That the header names the right columns, and that each table's text reaches the output once and
   in order.
-- That the country has a table for each year, and that its name is trimmed and can't be blank.
+- That the country has a table for each year, and that its name is trimmed, and can't be blank or end
+  in `.csv`.
 - That refusing the country stops the run, with a message and before anything is written.
-- That the whole text of the regions' rows and the report is the same without `--country`.
+- That the whole text of the regions' rows is the same without `--country`, as is the report but for
+  its line about the tables that the country lacks.
 - Which parts of a split are rounded up, and so that the whole series is the same without the records
   that are set aside.
 - Printing the report, the reason that it gives for an unassigned code, and its lines about unread
-  columns, records that were set aside, regions with no records and figures with no row.
-- The rows that `shares` lists.
+  columns, records that were set aside, regions with no records, figures with no row and tables that
+  the country lacks.
+- The rows that `shares` lists, and how it rounds.
 - That a run which fails leaves the output file as it was.
 
 The series, the country, the report and the list of shares are compared with plain models on generated files,
