@@ -54,8 +54,31 @@ fn with_tool(scene: fn()) {
   scenarios.run(main, autostart: false, files: files, scene)
 }
 
-fn failure(exit_code: u8, message: Str) -> CommandResult {
-  CommandResult { exit_code, stderr: "recast: {message}\n" }
+const both_commands: List<Text> = ["series -d dual old", "shares -d dual"]
+const series_with_links = "series --dual dual --links links old"
+const shares_with_links = "shares --dual dual --links links"
+const series_with_country = "series --dual dual --country UK old"
+
+fn write_records(rows: Str, headings: Str = "region,old_code,new_code,count") {
+  write_file("dual", "{headings}\n{rows}")
+}
+
+fn write_links(rows: Str, headings: Str = "old_code,new_code") {
+  write_file("links", "{headings}\n{rows}")
+}
+
+fn write_figures(rows: Str, headings: Str = "region,year,old_code,count", file: Str = "old") {
+  write_file(file, "{headings}\n{rows}")
+}
+
+// Expects the run to stop with this message, to print no output, and to leave the file `out` as it
+// was. Unless the command has its own --out, it's tried both without one and with.
+fn expect_stop(command: Str, exit_code: u8, message: Str, out: Str? = none) {
+  stopped = CommandResult { exit_code, stderr: "recast: {message}\n" }
+  before = read_file_bytes(out else "new")
+  expect run_command(command) == stopped
+  if out is none { expect run_command("{command} -o new") == stopped }
+  expect read_file_bytes(out else "new") == before
 }
 
 test "the series is printed, or saved" with scenarios {
@@ -80,18 +103,8 @@ test "--min-records decides whose shares are used" with scenarios {
 test "the report adds up what's unassigned, and never calls an unknown amount 0" with scenarios {
   most = Int.max_value()
   with_tool(() => {
-    write_file("dual", "region,old_code,new_code\n")
-    write_file(
-      "old",
-      """
-        region,year,old_code,count
-        West,1990,B,x
-        West,1990,A,{most}
-        West,1991,A,{most}
-        West,1992,A,..
-        """,
-    )
-
+    write_records("", "region,old_code,new_code")
+    write_figures("West,1990,B,x\nWest,1990,A,{most}\nWest,1991,A,{most}\nWest,1992,A,..")
     expect run_command("series -d dual old") == CommandResult {
       stdout: header + """
         West,1990,,{most},exact,,unassigned,A
@@ -113,8 +126,8 @@ test "the report adds up what's unassigned, and never calls an unknown amount 0"
 
 test "an unassigned code that has no row in a table isn't taken for zero there" with scenarios {
   with_tool(() => {
-    write_file("dual", "region,old_code,new_code\nN,15,10\n")
-    write_file("old", "region,year,old_code,count\nN,1990,15,2\nN,1990,99,4\nN,1991,15,2\n")
+    write_records("N,15,10\n", "region,old_code,new_code")
+    write_figures("N,1990,15,2\nN,1990,99,4\nN,1991,15,2\n")
     expect run_command("series -d dual old").stderr == """
       recast: old code 99 has no dual-coded records. Unassigned: 4 in 1 table
       recast: old code 99 has no row in 1 table, where it counts as missing
@@ -145,14 +158,13 @@ test "the shares are listed for the whole country, and then for each region" wit
     expect run_command("shares -d dual") == CommandResult { stdout: expected }
     expect run_command("shares -d dual -o new") == CommandResult {}
     expect read_file("new") == expected
-    expect run_command("shares -d dual -o dual")
-      == failure(2, "--out would overwrite the input dual")
+    expect_stop("shares -d dual -o dual", 2, "--out would overwrite the input dual", out: "dual")
   })
 }
 
 test "a name with a comma is quoted" with scenarios {
   with_tool(() => {
-    write_file("old", "region,year,old_code,count\n\"Isles, The\",1990,15,1\n")
+    write_figures("\"Isles, The\",1990,15,1\n")
     expect run_command("series -d dual old").stdout.contains("\n\"Isles, The\",1990,10,1,exact,")
   })
 }
@@ -160,15 +172,16 @@ test "a name with a comma is quoted" with scenarios {
 test "a run that fails says why, and leaves the output as it was" with scenarios {
   with_tool(() => {
     write_file("latin1", [0xe9])
-    expect run_command("series -d dual old old -o new")
-      == failure(1, "old:2: South already has a figure for 52 in 1990")
-    expect run_command("series -d old old -o new")
-      == failure(1, "old:1: there's no column called \"new_code\"")
-    expect run_command("series -d dual latin1 -o new").exit_code == 1
-    expect run_command("series -d dual lost -o new")
-      == failure(2, "\"lost\": no such file or folder")
-    expect run_command("series -d dual -o new").exit_code == 2
-    expect run_command("series -d dual -d old old -o new").exit_code == 2
+    expect_stop("series -d dual old old", 1, "old:2: South already has a figure for 52 in 1990")
+    expect_stop("series -d old old", 1, "old:1: there's no column called \"new_code\"")
+    expect_stop("series -d dual latin1", 1, "\"latin1\": it isn't UTF-8 text")
+    expect_stop("series -d dual lost", 2, "\"lost\": no such file or folder")
+    expect_stop(
+      "series -d dual",
+      2,
+      "too few arguments for TABLES...: expected at least 1 (see --help)",
+    )
+    expect_stop("series -d dual -d old old", 2, "--dual was given twice (see --help)")
     expect run_command("series -d dual old -o lost/new").exit_code == 3
     expect read_file("new") == "earlier"
   })
@@ -177,19 +190,25 @@ test "a run that fails says why, and leaves the output as it was" with scenarios
 test "an input is never overwritten" with scenarios {
   input = each("dual", "old")
   with_tool(() => {
-    expect run_command("series -d dual old -o ./{input}")
-      == failure(2, "--out would overwrite the input {input}")
+    expect_stop(
+      "series -d dual old -o ./{input}",
+      2,
+      "--out would overwrite the input {input}",
+      out: input,
+    )
     expect read_file("dual") == dual and read_file("old") == old_rows
   })
 }
 
 test "a table that isn't the first is never overwritten" with scenarios {
-  later_rows = "region,year,old_code,count\nNorth,1991,15,1\n"
   with_tool(() => {
-    write_file("later", later_rows)
-    expect run_command("series -d dual old later -o later")
-      == failure(2, "--out would overwrite the input later")
-    expect read_file("later") == later_rows
+    write_figures("North,1991,15,1\n", file: "later")
+    expect_stop(
+      "series -d dual old later -o later",
+      2,
+      "--out would overwrite the input later",
+      out: "later",
+    )
   })
 }
 
@@ -204,39 +223,30 @@ test "two runs that save to one file act as if one ran after the other" with sce
   })
 }
 
-const hundred_in_north = "region,year,old_code,count\nNorth,1990,52,100\n"
+const hundred_in_north = "North,1990,52,100\n"
 
-// Expects both commands to stop at these dual-coded rows, and to write nothing.
-fn expect_refusal(rows: Str, message: Str) {
+test "a code that isn't known doesn't become an industry" with scenarios {
   with_tool(() => {
-    write_file("dual", "region,old_code,new_code,count\n{rows}")
-    write_file("old", hundred_in_north)
-    for command in ["series -d dual old", "shares -d dual"] {
-      expect run_command(command) == failure(1, message)
-      expect run_command("{command} -o new") == failure(1, message)
-      expect read_file("new") == "earlier"
+    write_records("North,52,47,30\nNorth,52,NA,10\n")
+    for command in both_commands {
+      expect_stop(command, 1, "dual:3: the new_code \"NA\" stands for a code that isn't known")
     }
   })
 }
 
-test "a code that isn't known doesn't become an industry" with scenarios {
-  expect_refusal(
-    "North,52,47,30\nNorth,52,NA,10\n",
-    "dual:3: the new_code \"NA\" stands for a code that isn't known",
-  )
-}
-
 test "a code that isn't known is refused even with a count of 0" with scenarios {
-  expect_refusal(
-    "North,52,47,30\nNorth,52,95,10\nNorth, .. ,47,0\n",
-    "dual:4: the old_code \"..\" stands for a code that isn't known",
-  )
+  with_tool(() => {
+    write_records("North,52,47,30\nNorth,52,95,10\nNorth, .. ,47,0\n")
+    for command in both_commands {
+      expect_stop(command, 1, "dual:4: the old_code \"..\" stands for a code that isn't known")
+    }
+  })
 }
 
 test "lettered codes, a region NA and a code Totals are ordinary names" with scenarios {
   with_tool(() => {
-    write_file("dual", "region,old_code,new_code,count\nNA,D,C,30\nNA,D,J,10\nNA,x,Totals,12\n")
-    write_file("old", "region,year,old_code,count\nNA,1990,D,100\nNA,1990,x,7\n")
+    write_records("NA,D,C,30\nNA,D,J,10\nNA,x,Totals,12\n")
+    write_figures("NA,1990,D,100\nNA,1990,x,7\n")
     expect run_command("series -d dual old") == CommandResult {
       stdout: header + """
         NA,1990,C,75,estimated,,regional,
@@ -249,26 +259,27 @@ test "lettered codes, a region NA and a code Totals are ordinary names" with sce
 }
 
 test "a region of totals doesn't make thin evidence look firm" with scenarios {
-  expect_refusal(
-    "North,52,47,5\nTotal,52,47,5\n",
-    "dual:3: the region \"Total\" marks a row of totals",
-  )
+  with_tool(() => {
+    write_records("North,52,47,5\nTotal,52,47,5\n")
+    for command in both_commands {
+      expect_stop(command, 1, "dual:3: the region \"Total\" marks a row of totals")
+    }
+  })
 }
 
 test "a total of the new codes doesn't take a share" with scenarios {
-  expect_refusal(
-    "North,52,47,30\nNorth,52,95,10\nNorth,52,TOTAL,40\n",
-    "dual:4: the new_code \"TOTAL\" marks a row of totals",
-  )
+  with_tool(() => {
+    write_records("North,52,47,30\nNorth,52,95,10\nNorth,52,TOTAL,40\n")
+    for command in both_commands {
+      expect_stop(command, 1, "dual:4: the new_code \"TOTAL\" marks a row of totals")
+    }
+  })
 }
 
 test "an old table can have NA and Total, which no record has" with scenarios {
   with_tool(() => {
-    write_file("dual", "region,old_code,new_code,count\nNorth,52,47,30\nNorth,52,95,10\n")
-    write_file(
-      "old",
-      hundred_in_north + "North,1990,NA,3\nTotal,1990,52,200\nTotal,1990,Total,200\n",
-    )
+    write_records("North,52,47,30\nNorth,52,95,10\n")
+    write_figures(hundred_in_north + "North,1990,NA,3\nTotal,1990,52,200\nTotal,1990,Total,200\n")
     expect run_command("series -d dual old") == CommandResult {
       stdout: header + """
         North,1990,47,75,estimated,,regional,
@@ -298,8 +309,8 @@ fn unread_line(names: Str) -> Text {
 
 test "counts under another heading aren't passed over in silence" with scenarios {
   with_tool(() => {
-    write_file("dual", "region,old_code,new_code,businesses\nNorth,52,47,900\nNorth,52,95,3\n")
-    write_file("old", hundred_in_north)
+    write_records("North,52,47,900\nNorth,52,95,3\n", "region,old_code,new_code,businesses")
+    write_figures(hundred_in_north)
     expect run_command("series -d dual old") == CommandResult {
       stdout: header + "North,1990,47,50,estimated,,thin,\nNorth,1990,95,50,estimated,,thin,\n",
       stderr: unread_line("businesses"),
@@ -309,7 +320,7 @@ test "counts under another heading aren't passed over in silence" with scenarios
 
 test "the list of shares names a column that isn't read too, but never the year" with scenarios {
   with_tool(() => {
-    write_file("dual", "year,region,old_code,new_code, Units \n2008,North,52,47,900\n")
+    write_records("2008,North,52,47,900\n", "year,region,old_code,new_code, Units ")
     expect run_command("shares -d dual") == CommandResult {
       stdout: """
         region,old_code,new_code,records,all_records,share,basis
@@ -339,10 +350,10 @@ table OtherColumn | heading: Str          | listed_as: Str {
   space           | " "                   | "(no name)"
 }
 
-fn write_dual(columns: [FileColumn]) {
-  headings = columns.map(column => column.heading)
-  write_file("dual", headings.join(",") + "\n" + columns.map(_ => "52").join(",") + "\n")
-}
+fn heading_line(columns: [FileColumn]) -> Text { columns.map(column => column.heading).join(",") }
+
+// A row that has `cell` in each of this many columns.
+fn row_of(cell: Int, columns: Size) -> Text { List.filled(columns, "{cell}").join(",") + "\n" }
 
 test "without a count column, the report begins with just the columns that aren't read" (
   others: List<OtherColumn>,
@@ -363,25 +374,16 @@ test "without a count column, the report begins with just the columns that aren'
   first_line = if has_count or listed.is_empty() { "" } else { unread_line(listed.join(", ")) }
 
   with_tool(() => {
-    for command in ["series -d dual old", "shares -d dual"] {
-      write_dual(read_columns)
+    for command in both_commands {
+      write_records(row_of(52, read_columns.size), heading_line(read_columns))
       plain = run_command(command)
       expect plain.exit_code == 0 and not plain.stderr.contains("Not read")
 
-      write_dual(columns)
+      write_records(row_of(52, columns.size), heading_line(columns))
       expect run_command(command) == CommandResult { ..plain, stderr: first_line + plain.stderr }
     }
   })
 }
-
-const series_with_links = "series --dual dual --links links old"
-const shares_with_links = "shares --dual dual --links links"
-
-fn write_records(rows: Str) { write_file("dual", "region,old_code,new_code,count\n{rows}") }
-
-fn write_links(rows: Str) { write_file("links", "old_code,new_code\n{rows}") }
-
-fn write_figures(rows: Str) { write_file("old", "region,year,old_code,count\n{rows}") }
 
 test "a miscoded record is set aside, and doesn't make its code a split" with scenarios {
   with_tool(() => {
@@ -509,7 +511,7 @@ test "several links and no kept records leave a code unassigned, and mark its li
 test "a code with no links is unassigned, whatever its records say" with scenarios {
   with_tool(() => {
     write_records("North,52,47,2\nNorth,74,47,50\n")
-    write_file("links", "count,New_Code,old_code\nn/a,47,52\n0, 47 ,52\n")
+    write_links("n/a,47,52\n0, 47 ,52\n", "count,New_Code,old_code")
     write_figures("North,1990,52,9\nNorth,1990,74,6\n")
     expect run_command(series_with_links) == CommandResult {
       stdout: header + """
@@ -573,13 +575,11 @@ test "the shares list every link, and then the pairs that were set aside" with s
 test "links that can't be read stop the run, and leave the output as it was" with scenarios {
   command = each(series_with_links, shares_with_links)
   with_tool(() => {
-    expect run_command("{command} -o new") == failure(2, "\"links\": no such file or folder")
+    expect_stop(command, 2, "\"links\": no such file or folder")
     write_file("links", [0xe9])
-    expect run_command("{command} -o new").exit_code == 1
+    expect_stop(command, 1, "\"links\": it isn't UTF-8 text")
     write_links("52,47\n52,NA\n")
-    refusal = failure(1, "links:3: the new_code \"NA\" stands for a code that isn't known")
-    expect run_command(command) == refusal and run_command("{command} -o new") == refusal
-    expect read_file("new") == "earlier"
+    expect_stop(command, 1, "links:3: the new_code \"NA\" stands for a code that isn't known")
   })
 }
 
@@ -587,9 +587,7 @@ test "the links are never overwritten" with scenarios {
   command = each(series_with_links, shares_with_links)
   with_tool(() => {
     write_links("52,47\n")
-    expect run_command("{command} --out ./links")
-      == failure(2, "--out would overwrite the input links")
-    expect read_file("links") == "old_code,new_code\n52,47\n"
+    expect_stop("{command} --out ./links", 2, "--out would overwrite the input links", out: "links")
   })
 }
 
@@ -604,16 +602,16 @@ test "a record that follows no link is still checked for mistakes" with scenario
   with_tool(() => {
     write_records("North,52,47,1\n{row}\n")
     write_links("52,47\n")
-    expect run_command(series_with_links) == failure(1, "dual:3: {problem}")
+    expect_stop(series_with_links, 1, "dual:3: {problem}")
   })
 }
 
 test "the line about unread columns comes first, and is never about the links" with scenarios {
   command = each(series_with_links, shares_with_links)
   with_tool(() => {
-    write_file("dual", "id,region,old_code,new_code\n1,North,52,47\n2,North,52,10\n")
-    write_file("links", "old_code,new_code,label\n52,47,Shops\n")
-    write_file("old", hundred_in_north)
+    write_records("1,North,52,47\n2,North,52,10\n", "id,region,old_code,new_code")
+    write_links("52,47,Shops\n", "old_code,new_code,label")
+    write_figures(hundred_in_north)
     expect run_command(command).stderr
       == unread_line("id")
         + "recast: old code 52 has records that follow no link. Set aside: 1 of 2\n"
@@ -624,15 +622,13 @@ test "an undecided code that no table has is missing, and the report counts that
   with_tool(() => {
     write_records("North,52,47,1\n")
     write_links("52,47\n10,47\n10,05\n")
-    write_file("old", hundred_in_north)
+    write_figures(hundred_in_north)
     expect run_command(series_with_links) == CommandResult {
       stdout: header + "North,1990,05,,missing,,,\nNorth,1990,47,,missing,100,linked,\n",
       stderr: "recast: old code 10 has no row in 1 table, where it counts as missing\n",
     }
   })
 }
-
-const series_with_country = "series --dual dual --country Country old"
 
 fn write_north_and_south() {
   write_records("North,15,10,12\nNorth,52,47,9\nNorth,52,95,3\nSouth,52,47,1\nSouth,52,95,3\n")
@@ -647,9 +643,9 @@ test "the country follows the regions, printed or saved" with scenarios {
     South,1990,10,7,exact,,direct,
     South,1990,47,10,estimated,,national,
     South,1990,95,6,estimated,,national,
-    Country,1990,10,27,exact,,direct,
-    Country,1990,47,19,estimated,,national,
-    Country,1990,95,9,estimated,,national,
+    UK,1990,10,27,exact,,direct,
+    UK,1990,47,19,estimated,,national,
+    UK,1990,95,9,estimated,,national,
 
     """
 
@@ -693,7 +689,7 @@ test "the country's years are in order, and its name is trimmed and quoted" with
   with_tool(() => {
     write_records("North,15,10,3\n")
     write_figures("South,1991,15,4\nNorth,1991,15,0\n")
-    write_file("older", "region,year,old_code,count\nNorth,1990,15,5\nSouth,1990,15,6\n")
+    write_figures("North,1990,15,5\nSouth,1990,15,6\n", file: "older")
     expect run_command("series --dual dual --min-records 3 --country ' Isles, The ' old older")
       == CommandResult {
         stdout: header + """
@@ -754,10 +750,10 @@ test "the country never takes a figure that a region lacks for zero" with scenar
   with_tool(() => {
     expect run_command(series_with_country) == CommandResult {
       stdout: expected_series + """
-        Country,1990,10,,missing,20,direct,
-        Country,1990,47,,withheld+estimated,19,national,
-        Country,1990,95,6,estimated,,national,
-        Country,1990,,,missing,4,unassigned,99
+        UK,1990,10,,missing,20,direct,
+        UK,1990,47,,withheld+estimated,19,national,
+        UK,1990,95,6,estimated,,national,
+        UK,1990,,,missing,4,unassigned,99
 
         """,
       stderr: expected_report,
@@ -775,8 +771,8 @@ test "a region is missing from the country in just the years that it has no tabl
         North,1991,10,5,exact,,direct,
         South,1990,10,6,exact,,direct,
         South,1991,10,4,exact,,direct,
-        Country,1990,10,,missing,6,direct,
-        Country,1991,10,9,exact,,direct,
+        UK,1990,10,,missing,6,direct,
+        UK,1991,10,9,exact,,direct,
 
         """,
       stderr: lacking_line(1, "North in 1990"),
@@ -789,26 +785,21 @@ test "a region is missing from the country in just the years that it has no tabl
 
 test "a country with a region's name stops the run" with scenarios {
   command = "series --dual dual --country {each("South", "' South\u{a0}'")} old"
-  refusal = failure(1, "the old tables have a region called South, so it can't be the country")
   with_tool(() => {
     write_north_and_south()
-    expect run_command(command) == refusal and run_command("{command} -o new") == refusal
-    expect read_file("new") == "earlier"
+    expect_stop(command, 1, "the old tables have a region called South, so it can't be the country")
   })
 }
 
 test "a blank country is a wrong command line, as is one for the shares" with scenarios {
-  command = each(
-    "series --dual dual --country ' ' old",
-    "series --dual dual --country '' old",
-    "series --dual dual --country '\u{a0}' old",
-    "shares --dual dual --country Country",
-  )
-
+  blank = each(" ", "", "\u{a0}")
   with_tool(() => {
-    result = run_command(command)
-    expect result.exit_code == 2 and result.stdout == "" and result.stderr.contains("--country")
-    expect run_command("{command} -o new") == result and read_file("new") == "earlier"
+    expect_stop(
+      "series --dual dual --country '{blank}' old",
+      2,
+      "--country: can't be blank (see --help)",
+    )
+    expect_stop("shares --dual dual --country UK", 2, "unknown option --country (see --help)")
   })
 }
 
@@ -820,16 +811,18 @@ test "a year's counts have to fit over all regions, but only with a country" wit
       stdout: header + """
         North,1990,10,9223372036854775806,exact,,direct,
         South,1990,10,1,exact,,direct,
-        Country,1990,10,9223372036854775807,exact,,direct,
+        UK,1990,10,9223372036854775807,exact,,direct,
 
         """,
       stderr: south_has_no_records,
     }
 
     write_figures("North,1990,15,9223372036854775806\nSouth,1990,15,2\n")
-    refusal = failure(1, "the regions' counts in 1990 add up to more than 9223372036854775807")
-    expect run_command(series_with_country) == refusal
-    expect run_command("{series_with_country} -o new") == refusal and read_file("new") == "earlier"
+    expect_stop(
+      series_with_country,
+      1,
+      "the regions' counts in 1990 add up to more than 9223372036854775807",
+    )
     expect run_command("series --dual dual old").exit_code == 0
   })
 }
@@ -838,28 +831,36 @@ const thirty_each = "N,52,47,30\nS,52,47,30\n"
 const table_of_1990 = " Count ,region,year,old_code\n10,N,1990,52\n"
 
 // The shell has expanded old*.csv, just after an option whose value was forgotten.
-fn expect_table_is_spared(command: Str, message: Str) {
-  with_tool(() => {
-    write_records(thirty_each)
-    write_file("old1990.csv", table_of_1990)
-    write_file("old1991.csv", "region,year,old_code,count\nN,1991,52,20\n")
-    expect run_command(command) == failure(2, message)
-    expect read_file("old1990.csv") == table_of_1990
-  })
+fn write_two_years() {
+  write_records(thirty_each)
+  write_file("old1990.csv", table_of_1990)
+  write_figures("N,1991,52,20\n", file: "old1991.csv")
 }
 
 test "an old table isn't taken for the output" with scenarios {
-  expect_table_is_spared(
-    each("series --dual dual --out old1990.csv old1991.csv", "shares --dual dual -o old1990.csv"),
-    "--out would overwrite old1990.csv, which has an old table's header",
-  )
+  command =
+    each("series --dual dual --out old1990.csv old1991.csv", "shares --dual dual -o old1990.csv")
+  with_tool(() => {
+    write_two_years()
+    expect_stop(
+      command,
+      2,
+      "--out would overwrite old1990.csv, which has an old table's header",
+      out: "old1990.csv",
+    )
+  })
 }
 
 test "an old table isn't taken for the country's name" with scenarios {
-  expect_table_is_spared(
-    "series --dual dual --country old1990.csv old1991.csv",
-    "--country needs a name, but old1990.csv looks like a file",
-  )
+  with_tool(() => {
+    write_two_years()
+    expect_stop(
+      "series --dual dual --country old1990.csv old1991.csv",
+      2,
+      "--country needs a name, but old1990.csv looks like a file",
+    )
+    expect read_file("old1990.csv") == table_of_1990
+  })
 }
 
 // What a file may have before its header, and after it.
@@ -918,10 +919,13 @@ test "--out never overwrites an old table's header, whatever else the file holds
   contents = file_with_header(old_table_columns, extras, around, seed)
   with_tool(() => {
     write_file("new", contents)
-    for command in ["series -d dual old -o new", "shares -d dual -o new"] {
-      expect run_command(command)
-        == failure(2, "--out would overwrite new, which has an old table's header")
-      expect read_file_bytes("new") == contents
+    for command in both_commands {
+      expect_stop(
+        "{command} -o new",
+        2,
+        "--out would overwrite new, which has an old table's header",
+        out: "new",
+      )
     }
   })
 }
@@ -965,9 +969,11 @@ test "the country's name is refused just if it ends in .csv, in any case" with s
   with_tool(() => {
     for ending in [".csv", ".CSV", ".Csv", ".cSv \u{a0}"] {
       name = stem + ending
-      expect run_command("series -d dual old -o new --country ' {name}'")
-        == failure(2, "--country needs a name, but {stem}{ending[..4]} looks like a file")
-      expect read_file("new") == "earlier"
+      expect_stop(
+        "series -d dual old --country ' {name}'",
+        2,
+        "--country needs a name, but {stem}{ending[..4]} looks like a file",
+      )
     }
 
     for ending in ["csv", ".csv.", ".csvs", ".cs"] {
@@ -975,14 +981,6 @@ test "the country's name is refused just if it ends in .csv, in any case" with s
       expect run_command("series -d dual old --country '{name}'").stdout.contains("\n{name},1990,")
     }
   })
-}
-
-const series_of_uk = "series --dual dual --country UK old"
-
-// Expects the run to stop with exit code 1, and to write nothing.
-fn expect_mistake(command: Str, message: Str) {
-  expect run_command(command) == failure(1, message)
-  expect run_command("{command} -o new") == failure(1, message) and read_file("new") == "earlier"
 }
 
 fn region_of_totals(name: Str) -> Text {
@@ -997,7 +995,7 @@ test "a region of totals doesn't double the country" with scenarios {
   with_tool(() => {
     write_records(thirty_each)
     write_figures("N,1990,52,10\nS,1990,52,20\nTotal,1990,52,30\n")
-    expect_mistake(series_of_uk, region_of_totals("Total"))
+    expect_stop(series_with_country, 1, region_of_totals("Total"))
   })
 }
 
@@ -1005,7 +1003,7 @@ test "the country's own records don't make thin evidence look firm" with scenari
   with_tool(() => {
     write_records("N,52,47,5\nUK,52,47,5\n")
     write_figures("N,1990,52,10\n")
-    expect_mistake(series_of_uk, region_of_records("UK"))
+    expect_stop(series_with_country, 1, region_of_records("UK"))
   })
 }
 
@@ -1015,12 +1013,12 @@ test "with a country, an old table's region is refused just if it's Total" with 
     write_records(thirty_each)
     for name in ["Total", "total", "TOTAL", "tOtAl"] {
       write_figures("N,1990,52,10\n {name}\u{a0},1991,99,{count}\nS,1990,52,20\n")
-      expect_mistake(series_of_uk, region_of_totals(name))
+      expect_stop(series_with_country, 1, region_of_totals(name))
       expect run_command("series --dual dual old").exit_code == 0
     }
 
     write_figures("Totals,1990,52,{count}\nSubtotal,1990,Total,{count}\n")
-    expect run_command(series_of_uk).exit_code == 0
+    expect run_command(series_with_country).exit_code == 0
   })
 }
 
@@ -1032,12 +1030,12 @@ test "a dual-coded row is refused just if its region is the country's name" with
     write_figures("N,1990,52,10\n")
     for name in ["UK", " UK\u{a0}", "\"UK\""] {
       write_records("N,52,47,5\n{name},{rest_of_row}\nN,52,47,1\n")
-      expect_mistake("series --dual dual --country ' UK ' old{links}", region_of_records("UK"))
+      expect_stop("series --dual dual --country ' UK ' old{links}", 1, region_of_records("UK"))
       expect run_command("series --dual dual old{links}").exit_code == 0
     }
 
     write_records("uk,{rest_of_row}\nUK 1,{rest_of_row}\nN,UK,UK,1\n")
-    expect run_command(series_of_uk + links).exit_code == 0
+    expect run_command(series_with_country + links).exit_code == 0
   })
 }
 
@@ -1049,7 +1047,7 @@ test "a region that's left out of every table isn't taken for zero" with scenari
   with_tool(() => {
     write_records(thirty_each)
     write_figures("N,1991,52,20\nN,1991,99,4\n")
-    expect run_command(series_of_uk) == CommandResult {
+    expect run_command(series_with_country) == CommandResult {
       stdout: header + """
         N,1991,47,20,exact,,direct,
         N,1991,,4,exact,,unassigned,99
@@ -1068,7 +1066,7 @@ test "a year's count is missing with another year's tables or without" with scen
   with_tool(() => {
     write_records(thirty_each)
     write_figures("{earlier}N,1991,52,20\n")
-    result = run_command(series_of_uk)
+    result = run_command(series_with_country)
     expect result.stdout.ends_with("\nUK,1991,47,,missing,20,direct,\n")
     expect result.stderr == lacking_line(1, "S in 1991")
   })
@@ -1091,7 +1089,7 @@ test "the first table that's lacking is by region, and then by year" with scenar
   with_tool(() => {
     write_records("W,52,47,30\nS,52,47,1\nN,52,47,1\nE,52,47,1\n")
     write_figures("S,999,52,1\nN,1991,52,1\nE,1991,52,1\nE,1000,52,1\nE,999,52,1\n")
-    expect run_command(series_of_uk).stderr == lacking_line(7, "N in 999")
+    expect run_command(series_with_country).stderr == lacking_line(7, "N in 999")
   })
 }
 
@@ -1102,7 +1100,7 @@ fn unread_marks_line(names: Str) -> Text {
 test "a mark in a column of its own isn't passed over in silence" with scenarios {
   with_tool(() => {
     write_records(thirty_each)
-    write_file("old", "region,year,old_code,count,flag\nN,1990,52,0,withheld\n")
+    write_figures("N,1990,52,0,withheld\n", "region,year,old_code,count,flag")
     expect run_command("series -d dual old") == CommandResult {
       stdout: header + "N,1990,47,0,exact,,direct,\n",
       stderr: unread_marks_line("flag"),
@@ -1115,7 +1113,7 @@ test "the line about the old tables' columns comes before the records that were 
   with_tool(() => {
     write_records("N,52,47,30\nS,52,47,0\nW,52,95,3\n")
     write_links("52,47\n")
-    write_file("old", "region,year,old_code,count,flag\nN,1990,52,7,p\n")
+    write_figures("N,1990,52,7,p\n", "region,year,old_code,count,flag")
     expect run_command("{series_with_links} --country UK") == CommandResult {
       stdout: header + "N,1990,47,7,exact,,linked,\nUK,1990,47,7,exact,,linked,\n",
       stderr: unread_marks_line("flag")
@@ -1130,18 +1128,17 @@ const quality_refusal =
 test "a series that's recast again doesn't lose its marks" with scenarios {
   with_tool(() => {
     write_records("N,47,A,30\n")
-    write_file(
-      "old",
-      header.replace("new_code", "old_code") + "N,1990,47,75,estimated,,regional,\n",
+    write_figures(
+      "N,1990,47,75,estimated,,regional,\n",
+      header.trim().replace("new_code", "old_code"),
     )
-    expect_mistake("series --dual dual old", "old:1: {quality_refusal}")
+    expect_stop("series --dual dual old", 1, "old:1: {quality_refusal}")
   })
 }
 
 // A table with no rows, or with one for this year.
 fn write_old_table(name: Str, headings: [Text], year: Int?) {
-  row = year.map(number => headings.map(_ => "{number}").join(",") + "\n") else ""
-  write_file(name, headings.join(",") + "\n" + row)
+  write_figures(year.map(number => row_of(number, headings.size)) else "", headings.join(","), name)
 }
 
 // The columns that aren't read, and where each goes among an old table's four.
@@ -1153,9 +1150,9 @@ test "the report names each unread column of any old table once, in the order fi
 ) with scenarios {
   command = "series -d dual --country UK 0 1 2"
   with_tool(() => {
-    write_file(
-      "dual",
-      "region,old_code,new_code,{if has_dual_id { "id" } else { "count" }}\nN,52,47,1\n",
+    write_records(
+      "N,52,47,1\n",
+      "region,old_code,new_code,{if has_dual_id { "id" } else { "count" }}",
     )
     for at, layout in layouts {
       write_old_table("{at}", old_table_columns, if layout.has_row { at } else { none })
@@ -1192,16 +1189,16 @@ test "a quality column is refused in any old table, however it's written" with s
       var headings = copy old_table_columns
       headings.insert(place, heading)
       write_old_table("later", headings, if place % 2 == 0 { 1991 } else { none })
-      expect_mistake("series -d dual old later", "later:1: {quality_refusal}")
+      expect_stop("series -d dual old later", 1, "later:1: {quality_refusal}")
     }
   })
 }
 
 test "the dual-coded records and the links can have a quality column" with scenarios {
   with_tool(() => {
-    write_file("dual", "region,old_code,new_code,count,quality\nNorth,52,47,1,good\n")
-    write_file("links", "old_code,new_code,quality\n52,47,good\n")
-    write_file("old", hundred_in_north)
+    write_records("North,52,47,1,good\n", "region,old_code,new_code,count,quality")
+    write_links("52,47,good\n", "old_code,new_code,quality")
+    write_figures(hundred_in_north)
     expect run_command(series_with_links)
       == CommandResult { stdout: header + "North,1990,47,100,exact,,linked,\n" }
   })
