@@ -5,6 +5,7 @@ import server/scenarios {
   CommandResult, check_all_or_nothing, check_concurrent, main_host, read_file, read_file_bytes,
   run_command, write_file,
 }
+import ./samples { OtherColumn }
 
 // Old code 15 goes one way and 52 splits. Only North has enough records of 52 for its own shares.
 const dual = """
@@ -335,20 +336,6 @@ test "the list of shares names a column that isn't read too, but never the year"
 
 // A column of an input, and how the report lists it if it isn't read.
 data FileColumn { heading: Text, listed_as: Text? = none }
-
-table OtherColumn | heading: Str          | listed_as: Str {
-  businesses      | "businesses"          | "businesses"
-  padded          | " No. of Units\u{a0}" | "No. of Units"
-  quoted          | "\"size, in staff\""  | "size, in staff"
-  near_count      | "counts"              | "counts"
-  near_year       | "years"               | "years"
-  near_quality    | "qualities"           | "qualities"
-  capital         | "Businesses"          | "Businesses"
-  repeat          | " businesses "        | "businesses"
-  line_break      | "\"in\nstaff\""       | "in\\x0astaff"
-  blank           | ""                    | "(no name)"
-  space           | " "                   | "(no name)"
-}
 
 fn heading_line(columns: [FileColumn]) -> Text { columns.map(column => column.heading).join(",") }
 

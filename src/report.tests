@@ -1,24 +1,9 @@
 // Compares the report for generated files with a plain model.
-import ./dual_file { read_evidence }
-import ./old_tables { OldTables }
 import ./samples {
-  Link, OldCode, Record, Region, Row, Threshold, dual_text, flows, is_unassigned, kept, loaded,
-  table_text, targets, without_repeats,
+  Link, OldCode, Record, Region, Row, Threshold, dual_text, flows, is_unassigned, kept, table_text,
+  targets, without_repeats,
 }
-import ./series { write_series }
-
-fn report_lines(
-  records: [Record],
-  links: List<Link>?,
-  rows: [Row],
-  threshold: Threshold,
-) -> List<Text> {
-  var tables = OldTables.new(), report = Report.new()
-  tables.add_file(table_text(rows))
-  evidence = read_evidence(dual_text(records), edit report, loaded(links))
-  write_series(tables, evidence, threshold, none, edit report, _ => {})
-  report.lines(evidence)
-}
+import ./series { run_all }
 
 fn in_tables(count: Int) -> Text {
   if count == 1 { "in 1 table" } else { "in {count} tables" }
@@ -100,7 +85,7 @@ test "the report matches the model" (
     }
   }
 
-  var lines = report_lines(records, links, rows, threshold)
+  var lines = run_all(dual_text(records), table_text(rows), threshold, links).report
   absent = absent_figures(records, links, rows)
   if not absent.is_empty() {
     // Any one of them will do as the example.
@@ -129,9 +114,9 @@ test "leaving out a figure never goes unreported, if another table has its code 
     if not has_table or not (has_link or others.any(row => row.code == left_out.code)) { continue }
 
     // The report differs from the one for a zero, and says that something is missing.
-    lines = report_lines(records, links, others, threshold)
-    with_zero =
-      report_lines(records, links, others + [Row { ..left_out, entry: :number(0) }], threshold)
+    lines = run_all(dual_text(records), table_text(others), threshold, links).report
+    zero = Row { ..left_out, entry: :number(0) }
+    with_zero = run_all(dual_text(records), table_text(others + [zero]), threshold, links).report
     expect lines.any(line => line.contains("missing") and not with_zero.has(line))
   }
 }

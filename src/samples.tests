@@ -15,6 +15,22 @@ pub data Record { region: Region, from: OldCode, to: NewCode, count: Few }
 pub data Row { region: Region, year: Year, code: OldCode, entry: Entry }
 pub data Link { from: OldCode, to: NewCode }
 
+// A column that no input needs, and how the report lists it. There are few, so that they often
+// repeat.
+pub table OtherColumn | heading: Str          | listed_as: Str {
+  businesses          | "businesses"          | "businesses"
+  padded              | " No. of Units\u{a0}" | "No. of Units"
+  quoted              | "\"size, in staff\""  | "size, in staff"
+  near_count          | "counts"              | "counts"
+  near_year           | "years"               | "years"
+  near_quality        | "qualities"           | "qualities"
+  capital             | "Businesses"          | "Businesses"
+  repeat              | " businesses "        | "businesses"
+  line_break          | "\"in\nstaff\""       | "in\\x0astaff"
+  blank               | ""                    | "(no name)"
+  space               | " "                   | "(no name)"
+}
+
 pub fn dual_text(records: [Record]) -> Text {
   lines = records.map(r => "{r.region.name},{r.from.name},{r.to.name},{r.count}\n")
   "region,old_code,new_code,count\n" + lines.join("")

@@ -3,18 +3,18 @@
 import csv
 import ./dual_file { read_evidence }
 import ./samples {
-  Link, NewCode, OldCode, Record, Region, Row, Threshold, dual_text, flows, is_unassigned, kept,
-  loaded, table_text, targets, without_repeats,
+  Link, NewCode, OldCode, OtherColumn, Record, Region, Row, Threshold, dual_text, flows,
+  is_unassigned, kept, loaded, table_text, targets, without_repeats,
 }
 
-data Written { series: Text, report: List<Text> }
+pub data Written { series: Text, report: List<Text> }
 
-fn run_all(
+pub fn run_all(
   dual: Str,
   old_rows: Str,
   min_records: MinRecords,
   links: List<Link>?,
-  has_country: Bool,
+  has_country: Bool = false,
 ) -> Written {
   var tables = OldTables.new(), report = Report.new(), output = List<u8>()
   tables.add_file(old_rows)
@@ -30,7 +30,7 @@ fn run_all(
 }
 
 fn run(dual: Str, old_rows: Str, min_records: MinRecords, links: List<Link>? = none) -> Text {
-  run_all(dual, old_rows, min_records, links, has_country: false).series
+  run_all(dual, old_rows, min_records, links).series
 }
 
 // Hands out businesses one at a time after rounding down, each to the part that's owed the most.
@@ -280,7 +280,7 @@ test "the country adds its tables to the series, and those that it lacks to the 
 ) {
   links = each(none, some(drawn_links))
   rows = without_repeats(drawn)
-  plain = run_all(dual_text(records), table_text(rows), threshold, links, has_country: false)
+  plain = run_all(dual_text(records), table_text(rows), threshold, links)
   regions = model_regions(records, links, rows)
   expect run_all(dual_text(records), table_text(rows), threshold, links, has_country: true)
     == Written {
@@ -354,15 +354,6 @@ test "the layout of the files doesn't change the output" (
   rows = without_repeats(drawn)
   expect run(relaid(dual_text(records), turns), relaid(table_text(rows), turns), threshold)
     == model(records, rows, threshold)
-}
-
-// There are few headings, so that they often repeat.
-table OtherColumn | heading: Str {
-  label           | "label"
-  capital_label   | "Label"
-  blank           | ""
-  space           | " "
-  near_miss       | "counts"
 }
 
 fn with_columns(text: Str, before: [OtherColumn], after: [OtherColumn]) -> Text {
