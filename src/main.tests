@@ -8,7 +8,7 @@ import server/scenarios {
 import ./samples { OtherColumn }
 
 // Old code 15 goes one way and 52 splits. Only North has enough records of 52 for its own shares.
-const dual = """
+pub const dual = """
   region,old_code,new_code,count
   North,15,10,12
   North,52,47,9
@@ -19,7 +19,7 @@ const dual = """
 
   """
 
-const old_rows = """
+pub const old_rows = """
   region,year,old_code,count
   South,1990,52,10
   South,1990,55,x
@@ -30,9 +30,9 @@ const old_rows = """
 
   """
 
-const header = "region,year,new_code,count,quality,partial_count,basis,unassigned_old_code\n"
+pub const header = "region,year,new_code,count,quality,partial_count,basis,unassigned_old_code\n"
 
-const expected_series = header + """
+pub const expected_series = header + """
   North,1990,10,20,exact,,direct,
   North,1990,47,13,estimated,,regional,
   North,1990,95,2,estimated,,regional,
@@ -43,38 +43,49 @@ const expected_series = header + """
 
   """
 
-const expected_report = """
+pub const expected_report = """
   recast: old code 99 has no dual-coded records. Unassigned: 4 in 1 table
   recast: old code 99 has no row in 1 table, where it counts as missing
   recast: figures that have no row count as missing: 1, such as 15 in South in 1990
 
   """
 
-fn with_tool(scene: fn()) {
+pub const south_has_no_records =
+  "recast: region South has no dual-coded records, so it gets the national shares\n"
+
+pub fn with_tool(scene: fn()) {
   files: [(Str, [u8]); 3] = [("dual", dual), ("old", old_rows), ("new", "earlier")]
   scenarios.run(main, autostart: false, files: files, scene)
 }
 
-const both_commands: List<Text> = ["series -d dual old", "shares -d dual"]
-const series_with_links = "series --dual dual --links links old"
-const shares_with_links = "shares --dual dual --links links"
-const series_with_country = "series --dual dual --country UK old"
+pub const both_commands: List<Text> = ["series -d dual old", "shares -d dual"]
+pub const series_with_links = "series --dual dual --links links old"
+pub const shares_with_links = "shares --dual dual --links links"
+pub const series_with_country = "series --dual dual --country UK old"
 
-fn write_records(rows: Str, headings: Str = "region,old_code,new_code,count") {
+pub const old_table_columns: List<Text> = ["region", "year", "old_code", "count"]
+
+pub const table_of_1990 = " Count ,region,year,old_code\n10,N,1990,52\n"
+
+// Rows for write_records and write_figures.
+pub const thirty_each = "N,52,47,30\nS,52,47,30\n"
+pub const hundred_in_north = "North,1990,52,100\n"
+
+pub fn write_records(rows: Str, headings: Str = "region,old_code,new_code,count") {
   write_file("dual", "{headings}\n{rows}")
 }
 
-fn write_links(rows: Str, headings: Str = "old_code,new_code") {
+pub fn write_links(rows: Str, headings: Str = "old_code,new_code") {
   write_file("links", "{headings}\n{rows}")
 }
 
-fn write_figures(rows: Str, headings: Str = "region,year,old_code,count", file: Str = "old") {
+pub fn write_figures(rows: Str, headings: Str = "region,year,old_code,count", file: Str = "old") {
   write_file(file, "{headings}\n{rows}")
 }
 
 // Expects the run to stop with this message, to print no output, and to leave the file `out` as it
 // was. Unless the command has its own --out, it's tried both without one and with.
-fn expect_stop(command: Str, exit_code: u8, message: Str, out: Str? = none) {
+pub fn expect_stop(command: Str, exit_code: u8, message: Str, out: Str? = none) {
   stopped = CommandResult { exit_code, stderr: "recast: {message}\n" }
   before = read_file_bytes(out else "new")
   expect run_command(command) == stopped
@@ -223,8 +234,6 @@ test "two runs that save to one file act as if one ran after the other" with sce
     check_concurrent("series -d dual old -o new", "series -d dual old -o new --min-records 4")
   })
 }
-
-const hundred_in_north = "North,1990,52,100\n"
 
 test "a code that isn't known doesn't become an industry" with scenarios {
   with_tool(() => {
@@ -617,236 +626,20 @@ test "an undecided code that no table has is missing, and the report counts that
   })
 }
 
-fn write_north_and_south() {
-  write_records("North,15,10,12\nNorth,52,47,9\nNorth,52,95,3\nSouth,52,47,1\nSouth,52,95,3\n")
-  write_figures("North,1990,15,20\nNorth,1990,52,12\nSouth,1990,15,7\nSouth,1990,52,16\n")
-}
-
-test "the country follows the regions, printed or saved" with scenarios {
-  expected = header + """
-    North,1990,10,20,exact,,direct,
-    North,1990,47,9,estimated,,regional,
-    North,1990,95,3,estimated,,regional,
-    South,1990,10,7,exact,,direct,
-    South,1990,47,10,estimated,,national,
-    South,1990,95,6,estimated,,national,
-    UK,1990,10,27,exact,,direct,
-    UK,1990,47,19,estimated,,national,
-    UK,1990,95,9,estimated,,national,
-
-    """
-
-  with_tool(() => {
-    write_north_and_south()
-    expect run_command(series_with_country) == CommandResult { stdout: expected }
-    expect run_command("{series_with_country} --out new") == CommandResult {}
-    expect read_file("new") == expected
-  })
-}
-
-test "the country's counts aren't split or rounded again" with scenarios {
-  with_tool(() => {
-    write_records("A,52,47,11\nA,52,95,9\n")
-    write_figures("A,2000,52,1\nB,2000,52,1\nC,2000,52,1\n")
-    expect run_command("series --dual dual --country Total old") == CommandResult {
-      stdout: header + """
-        A,2000,47,1,estimated,,regional,
-        A,2000,95,0,estimated,,regional,
-        B,2000,47,1,estimated,,national,
-        B,2000,95,0,estimated,,national,
-        C,2000,47,1,estimated,,national,
-        C,2000,95,0,estimated,,national,
-        Total,2000,47,3,estimated,,national,
-        Total,2000,95,0,estimated,,national,
-
-        """,
-      stderr: """
-        recast: region B has no dual-coded records, so it gets the national shares
-        recast: region C has no dual-coded records, so it gets the national shares
-
-        """,
-    }
-  })
-}
-
-const south_has_no_records =
-  "recast: region South has no dual-coded records, so it gets the national shares\n"
-
-test "the country's years are in order, and its name is trimmed and quoted" with scenarios {
-  with_tool(() => {
-    write_records("North,15,10,3\n")
-    write_figures("South,1991,15,4\nNorth,1991,15,0\n")
-    write_figures("North,1990,15,5\nSouth,1990,15,6\n", file: "older")
-    expect run_command("series --dual dual --min-records 3 --country ' Isles, The ' old older")
-      == CommandResult {
-        stdout: header + """
-          North,1990,10,5,exact,,direct,
-          North,1991,10,0,exact,,direct,
-          South,1990,10,6,exact,,direct,
-          South,1991,10,4,exact,,direct,
-          "Isles, The",1990,10,11,exact,,direct,
-          "Isles, The",1991,10,4,exact,,direct,
-
-          """,
-        stderr: south_has_no_records,
-      }
-  })
-}
-
-test "with links, the country has a row for each new code and each unassigned one" with scenarios {
-  with_tool(() => {
-    write_records("North,52,47,3\nNorth,52,95,1\nNorth,52,10,2\n")
-    write_links("15,10\n52,47\n52,95\n")
-    write_figures("""
-      North,1990,15,20
-      North,1990,52,8
-      North,1990,99,4
-      North,1990,100,1
-      South,1990,15,7
-      South,1990,52,4
-      South,1990,99,2
-      South,1990,100,0
-
-      """)
-
-    expect run_command("{series_with_links} --country north") == CommandResult {
-      stdout: header + """
-        North,1990,10,20,exact,,linked,
-        North,1990,47,6,estimated,,thin,
-        North,1990,95,2,estimated,,thin,
-        North,1990,,1,exact,,unassigned,100
-        North,1990,,4,exact,,unassigned,99
-        South,1990,10,7,exact,,linked,
-        South,1990,47,3,estimated,,thin,
-        South,1990,95,1,estimated,,thin,
-        South,1990,,0,exact,,unassigned,100
-        South,1990,,2,exact,,unassigned,99
-        north,1990,10,27,exact,,linked,
-        north,1990,47,9,estimated,,thin,
-        north,1990,95,3,estimated,,thin,
-        north,1990,,1,exact,,unassigned,100
-        north,1990,,6,exact,,unassigned,99
-
-        """,
-      stderr: run_command(series_with_links).stderr,
-    }
-  })
-}
-
-test "the country never takes a figure that a region lacks for zero" with scenarios {
-  with_tool(() => {
-    expect run_command(series_with_country) == CommandResult {
-      stdout: expected_series + """
-        UK,1990,10,,missing,20,direct,
-        UK,1990,47,,withheld+estimated,19,national,
-        UK,1990,95,6,estimated,,national,
-        UK,1990,,,missing,4,unassigned,99
-
-        """,
-      stderr: expected_report,
-    }
-  })
-}
-
-test "a region is missing from the country in just the years that it has no table for"
-    with scenarios {
-  with_tool(() => {
-    write_records("North,15,10,12\nSouth,15,10,1\n")
-    write_figures("North,1991,15,5\nSouth,1990,15,6\nSouth,1991,15,4\n")
-    expect run_command(series_with_country) == CommandResult {
-      stdout: header + """
-        North,1991,10,5,exact,,direct,
-        South,1990,10,6,exact,,direct,
-        South,1991,10,4,exact,,direct,
-        UK,1990,10,,missing,6,direct,
-        UK,1991,10,9,exact,,direct,
-
-        """,
-      stderr: lacking_line(1, "North in 1990"),
-    }
-
-    write_figures("")
-    expect run_command(series_with_country) == CommandResult { stdout: header }
-  })
-}
-
-test "a country with a region's name stops the run" with scenarios {
-  command = "series --dual dual --country {each("South", "' South\u{a0}'")} old"
-  with_tool(() => {
-    write_north_and_south()
-    expect_stop(command, 1, "the old tables have a region called South, so it can't be the country")
-  })
-}
-
-test "a blank country is a wrong command line, as is one for the shares" with scenarios {
-  blank = each(" ", "", "\u{a0}")
-  with_tool(() => {
-    expect_stop(
-      "series --dual dual --country '{blank}' old",
-      2,
-      "--country: can't be blank (see --help)",
-    )
-    expect_stop("shares --dual dual --country UK", 2, "unknown option --country (see --help)")
-  })
-}
-
-test "a year's counts have to fit over all regions, but only with a country" with scenarios {
-  with_tool(() => {
-    write_records("North,15,10,12\n")
-    write_figures("North,1990,15,9223372036854775806\nSouth,1990,15,1\n")
-    expect run_command(series_with_country) == CommandResult {
-      stdout: header + """
-        North,1990,10,9223372036854775806,exact,,direct,
-        South,1990,10,1,exact,,direct,
-        UK,1990,10,9223372036854775807,exact,,direct,
-
-        """,
-      stderr: south_has_no_records,
-    }
-
-    write_figures("North,1990,15,9223372036854775806\nSouth,1990,15,2\n")
-    expect_stop(
-      series_with_country,
-      1,
-      "the regions' counts in 1990 add up to more than 9223372036854775807",
-    )
-    expect run_command("series --dual dual old").exit_code == 0
-  })
-}
-
-const thirty_each = "N,52,47,30\nS,52,47,30\n"
-const table_of_1990 = " Count ,region,year,old_code\n10,N,1990,52\n"
-
 // The shell has expanded old*.csv, just after an option whose value was forgotten.
-fn write_two_years() {
-  write_records(thirty_each)
-  write_file("old1990.csv", table_of_1990)
-  write_figures("N,1991,52,20\n", file: "old1991.csv")
-}
-
 test "an old table isn't taken for the output" with scenarios {
   command =
     each("series --dual dual --out old1990.csv old1991.csv", "shares --dual dual -o old1990.csv")
   with_tool(() => {
-    write_two_years()
+    write_records(thirty_each)
+    write_file("old1990.csv", table_of_1990)
+    write_figures("N,1991,52,20\n", file: "old1991.csv")
     expect_stop(
       command,
       2,
       "--out would overwrite old1990.csv, which has an old table's header",
       out: "old1990.csv",
     )
-  })
-}
-
-test "an old table isn't taken for the country's name" with scenarios {
-  with_tool(() => {
-    write_two_years()
-    expect_stop(
-      "series --dual dual --country old1990.csv old1991.csv",
-      2,
-      "--country needs a name, but old1990.csv looks like a file",
-    )
-    expect read_file("old1990.csv") == table_of_1990
   })
 }
 
@@ -895,8 +688,6 @@ fn file_with_header(
 
   concat([around.0.text, headings.join(","), ending])
 }
-
-const old_table_columns: List<Text> = ["region", "year", "old_code", "count"]
 
 test "--out never overwrites an old table's header, whatever else the file holds" (
   extras: List<ExtraHeading>,
@@ -948,135 +739,6 @@ test "--out overwrites a file that can't be read" with scenarios {
     main_host().run_function(() => file_details.chmod("new", 0o200) catch e { panic("{e}") })
     expect run_command("series -d dual old -o new") == CommandResult { stderr: expected_report }
     expect read_file("new") == expected_series
-  })
-}
-
-test "the country's name is refused just if it ends in .csv, in any case" with scenarios {
-  stem = each("", "UK", "tables/old 1990")
-  with_tool(() => {
-    for ending in [".csv", ".CSV", ".Csv", ".cSv \u{a0}"] {
-      name = stem + ending
-      expect_stop(
-        "series -d dual old --country ' {name}'",
-        2,
-        "--country needs a name, but {stem}{ending[..4]} looks like a file",
-      )
-    }
-
-    for ending in ["csv", ".csv.", ".csvs", ".cs"] {
-      name = stem + ending
-      expect run_command("series -d dual old --country '{name}'").stdout.contains("\n{name},1990,")
-    }
-  })
-}
-
-fn region_of_totals(name: Str) -> Text {
-  "the old tables have a region called {name}, which the country would count twice"
-}
-
-fn region_of_records(name: Str) -> Text {
-  "the dual-coded records have a region called {name}, so it can't be the country"
-}
-
-test "a region of totals doesn't double the country" with scenarios {
-  with_tool(() => {
-    write_records(thirty_each)
-    write_figures("N,1990,52,10\nS,1990,52,20\nTotal,1990,52,30\n")
-    expect_stop(series_with_country, 1, region_of_totals("Total"))
-  })
-}
-
-test "the country's own records don't make thin evidence look firm" with scenarios {
-  with_tool(() => {
-    write_records("N,52,47,5\nUK,52,47,5\n")
-    write_figures("N,1990,52,10\n")
-    expect_stop(series_with_country, 1, region_of_records("UK"))
-  })
-}
-
-test "with a country, an old table's region is refused just if it's Total" with scenarios {
-  count = each("30", "0", "x")
-  with_tool(() => {
-    write_records(thirty_each)
-    for name in ["Total", "total", "TOTAL", "tOtAl"] {
-      write_figures("N,1990,52,10\n {name}\u{a0},1991,99,{count}\nS,1990,52,20\n")
-      expect_stop(series_with_country, 1, region_of_totals(name))
-      expect run_command("series --dual dual old").exit_code == 0
-    }
-
-    write_figures("Totals,1990,52,{count}\nSubtotal,1990,Total,{count}\n")
-    expect run_command(series_with_country).exit_code == 0
-  })
-}
-
-test "a dual-coded row is refused just if its region is the country's name" with scenarios {
-  links = each("", " --links links")
-  rest_of_row = each("52,47,5", "52,95,5", "52,47,0", "52,95,0")
-  with_tool(() => {
-    write_links("52,47\n")
-    write_figures("N,1990,52,10\n")
-    for name in ["UK", " UK\u{a0}", "\"UK\""] {
-      write_records("N,52,47,5\n{name},{rest_of_row}\nN,52,47,1\n")
-      expect_stop("series --dual dual --country ' UK ' old{links}", 1, region_of_records("UK"))
-      expect run_command("series --dual dual old{links}").exit_code == 0
-    }
-
-    write_records("uk,{rest_of_row}\nUK 1,{rest_of_row}\nN,UK,UK,1\n")
-    expect run_command(series_with_country + links).exit_code == 0
-  })
-}
-
-fn lacking_line(count: Int, example: Str) -> Text {
-  "recast: tables that the country lacks: {count}, such as {example}\n"
-}
-
-test "a region that's left out of every table isn't taken for zero" with scenarios {
-  with_tool(() => {
-    write_records(thirty_each)
-    write_figures("N,1991,52,20\nN,1991,99,4\n")
-    expect run_command(series_with_country) == CommandResult {
-      stdout: header + """
-        N,1991,47,20,exact,,direct,
-        N,1991,,4,exact,,unassigned,99
-        UK,1991,47,,missing,20,direct,
-        UK,1991,,,missing,4,unassigned,99
-
-        """,
-      stderr: "recast: old code 99 has no dual-coded records. Unassigned: 4 in 1 table\n"
-        + lacking_line(1, "S in 1991"),
-    }
-  })
-}
-
-test "a year's count is missing with another year's tables or without" with scenarios {
-  earlier = each("", "N,1990,52,10\nS,1990,52,20\n")
-  with_tool(() => {
-    write_records(thirty_each)
-    write_figures("{earlier}N,1991,52,20\n")
-    result = run_command(series_with_country)
-    expect result.stdout.ends_with("\nUK,1991,47,,missing,20,direct,\n")
-    expect result.stderr == lacking_line(1, "S in 1991")
-  })
-}
-
-test "records that are set aside, or have a count of 0, add no region to the country"
-    with scenarios {
-  with_tool(() => {
-    write_records("N,52,47,30\nS,52,47,0\nW,52,95,3\n")
-    write_links("52,47\n")
-    write_figures("N,1990,52,7\n")
-    expect run_command("{series_with_links} --country UK") == CommandResult {
-      stdout: header + "N,1990,47,7,exact,,linked,\nUK,1990,47,7,exact,,linked,\n",
-      stderr: "recast: old code 52 has records that follow no link. Set aside: 3 of 33\n",
-    }
-  })
-}
-
-test "the first table that's lacking is by region, and then by year" with scenarios {
-  with_tool(() => {
-    write_records("W,52,47,30\nS,52,47,1\nN,52,47,1\nE,52,47,1\n")
-    write_figures("S,999,52,1\nN,1991,52,1\nE,1991,52,1\nE,1000,52,1\nE,999,52,1\n")
-    expect run_command(series_with_country).stderr == lacking_line(7, "N in 999")
   })
 }
 
