@@ -118,6 +118,56 @@ test "with links, the country has a row for each new code and each unassigned on
   })
 }
 
+test "the country adds up an undecided code's 0 in one region and its count in another"
+    with scenarios {
+  with_tool(() => {
+    write_records("N,52,47,9\nN,52,95,3\nS,52,47,1\nS,52,95,3\n")
+    write_links("15,10\n52,47\n52,95\n70,41\n70,68\n")
+    write_figures("""
+      N,1990,15,20
+      N,1990,52,12
+      N,1990,70,0
+      N,1990,99,4
+      S,1990,15,x
+      S,1990,52,16
+      S,1990,70,6
+
+      """)
+
+    expect run_command("{series_with_links} --country UK") == CommandResult {
+      stdout: header + """
+        N,1990,10,20,exact,,linked,
+        N,1990,41,0,exact,,linked,
+        N,1990,47,9,estimated,,regional,
+        N,1990,68,0,exact,,linked,
+        N,1990,95,3,estimated,,regional,
+        N,1990,,0,exact,,unassigned,70
+        N,1990,,4,exact,,unassigned,99
+        S,1990,10,,withheld,,,
+        S,1990,41,,missing,,,
+        S,1990,47,10,estimated,,national,
+        S,1990,68,,missing,,,
+        S,1990,95,6,estimated,,national,
+        S,1990,,6,exact,,unassigned,70
+        UK,1990,10,,withheld,20,linked,
+        UK,1990,41,,missing,0,linked,
+        UK,1990,47,19,estimated,,national,
+        UK,1990,68,,missing,0,linked,
+        UK,1990,95,9,estimated,,national,
+        UK,1990,,6,exact,,unassigned,70
+        UK,1990,,,missing,4,unassigned,99
+
+        """,
+      stderr: """
+        recast: old code 70 has several links and no records to choose by. Unassigned: 6 in 2 tables
+        recast: old code 99 has no links. Unassigned: 4 in 1 table
+        recast: old code 99 has no row in 1 table, where it counts as missing
+
+        """,
+    }
+  })
+}
+
 test "the country never takes a figure that a region lacks for zero" with scenarios {
   with_tool(() => {
     expect run_command(series_with_country) == CommandResult {

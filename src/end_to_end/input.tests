@@ -23,6 +23,26 @@ test "a run that fails says why, and leaves the output as it was" with scenarios
   })
 }
 
+test "a figure that's given again in another file stops the run" with scenarios {
+  with_tool(() => {
+    write_records("N,52,47,30\n")
+    write_figures("N,1990,52,x\n", file: "a")
+    write_figures("N,1991,52,7\nN,1990,52,7\n", file: "b")
+    expect_stop("series --dual dual a b", 1, "b:3: N already has a figure for 52 in 1990")
+  })
+}
+
+test "dual-coded records of two years stop the run" with scenarios {
+  with_tool(() => {
+    write_records("N,52,47,2008\nN,52,47,2009\n", "region,old_code,new_code,year")
+    expect_stop(
+      "shares --dual dual",
+      1,
+      "dual:3: the records have to be of one year, and not both 2008 and 2009",
+    )
+  })
+}
+
 test "links that can't be read stop the run, and leave the output as it was" with scenarios {
   command = each(series_with_links, shares_with_links)
   with_tool(() => {
@@ -122,6 +142,26 @@ test "an old table can have NA and Total, which no record has" with scenarios {
         recast: region Total has no dual-coded records, so it gets the national shares
 
         """,
+    }
+  })
+}
+
+test "a spreadsheet's export is read, and its codes are compared as text" with scenarios {
+  with_tool(() => {
+    write_records("\"Isles, The\",01.1,A,10\n\"Isles, The\",1.1,B,10\n")
+    write_file(
+      "old",
+      "\u{feff}Count, OLD_CODE ,Year,Region\r\n"
+        + "3, 01.1 ,1990,\"Isles, The\"\r\n4,\"1.1\",1990,\"Isles, The\"\r\n5,1.10,1990,\"Isles, The\"",
+    )
+    expect run_command("series --dual dual old") == CommandResult {
+      stdout: header + """
+        "Isles, The",1990,A,3,exact,,direct,
+        "Isles, The",1990,B,4,exact,,direct,
+        "Isles, The",1990,,5,exact,,unassigned,1.10
+
+        """,
+      stderr: "recast: old code 1.10 has no dual-coded records. Unassigned: 5 in 1 table\n",
     }
   })
 }

@@ -158,3 +158,19 @@ test "a code with no links is unassigned, whatever its records say" with scenari
     }
   })
 }
+
+test "links that have only a header leave every code unassigned" with scenarios {
+  with_tool(() => {
+    write_records("N,52,47,30\n")
+    write_links("")
+    write_figures("N,1990,52,7\nN,1991,52,x\n")
+    expect run_command(series_with_links) == CommandResult {
+      stdout: header + "N,1990,,7,exact,,unassigned,52\nN,1991,,,withheld,,unassigned,52\n",
+      stderr: """
+        recast: old code 52 has records that follow no link. Set aside: 30 of 30
+        recast: old code 52 has no links. Unassigned: 7 in 1 table, and an unknown number in 1 table
+
+        """,
+    }
+  })
+}

@@ -21,6 +21,60 @@ test "--min-records decides whose shares are used" with scenarios {
   })
 }
 
+test "years are sorted as numbers and codes as text, and a tie goes to the first code"
+    with scenarios {
+  with_tool(() => {
+    write_records("N,52,9,5\nN,52,8,5\nN,52,10,5\n")
+    write_figures("N,1990,52,4\nN,999,52,2\n")
+    expect run_command("series --dual dual old") == CommandResult {
+      stdout: header + """
+        N,999,10,1,estimated,,regional,
+        N,999,8,1,estimated,,regional,
+        N,999,9,0,estimated,,regional,
+        N,1990,10,2,estimated,,regional,
+        N,1990,8,1,estimated,,regional,
+        N,1990,9,1,estimated,,regional,
+
+        """,
+    }
+  })
+}
+
+test "every mark leaves a blank count, and a part of an old 0 is still an estimate" with scenarios {
+  with_tool(() => {
+    write_records("N,15,10,12\nN,16,10,12\nN,52,10,9\nN,52,47,3\n")
+    write_figures("""
+      N,1990,15,na
+      N,1990,16,C
+      N,1990,52,8
+      N,1991,15,:
+      N,1991,16,5
+      N,1991,52,...
+      N,1992,15,Withheld
+      N,1992,16,
+      N,1992,52,*
+      N,1993,15,0
+      N,1993,16,0
+      N,1993,52,0
+
+      """)
+
+    expect run_command("series --dual dual old") == CommandResult {
+      stdout: header + """
+        N,1990,10,,withheld+estimated,6,regional,
+        N,1990,47,2,estimated,,regional,
+        N,1991,10,,missing,5,direct,
+        N,1991,47,,missing,,,
+        N,1992,10,,withheld,,,
+        N,1992,47,,withheld,,,
+        N,1993,10,0,estimated,,regional,
+        N,1993,47,0,estimated,,regional,
+
+        """,
+    }
+  })
+}
+
 test "a name with a comma is quoted" with scenarios {
   with_tool(() => {
     write_figures("\"Isles, The\",1990,15,1\n")

@@ -27,6 +27,30 @@ test "the shares are listed for the whole country, and then for each region" wit
   })
 }
 
+test "--min-records decides each share's basis" with scenarios {
+  with_tool(() => {
+    write_records("S,52,47,1\nS,52,95,2\nS,15,10,3\nN,52,47,3\nN,52,95,1\nN,60,49,4\n")
+    expect run_command("shares --dual dual --min-records 4") == CommandResult {
+      stdout: """
+        region,old_code,new_code,records,all_records,share,basis
+        ,15,10,3,3,1.0000,thin
+        ,52,47,4,7,0.5714,national
+        ,52,95,3,7,0.4286,national
+        ,60,49,4,4,1.0000,direct
+        N,15,10,3,3,1.0000,thin
+        N,52,47,3,4,0.7500,regional
+        N,52,95,1,4,0.2500,regional
+        N,60,49,4,4,1.0000,direct
+        S,15,10,3,3,1.0000,thin
+        S,52,47,4,7,0.5714,national
+        S,52,95,3,7,0.4286,national
+        S,60,49,4,4,1.0000,direct
+
+        """,
+    }
+  })
+}
+
 test "a share that's just halfway is rounded up" with scenarios {
   with_tool(() => {
     write_records("N,52,47,39\nN,52,95,120\nN,52,96,1\n")
