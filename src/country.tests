@@ -2,7 +2,7 @@ import ./recast { recast }
 
 fn old_tables(rows: Str) -> OldTables {
   var tables = OldTables.new()
-  tables.add_file("region,year,old_code,count\n{rows}")
+  _ = tables.add_file("region,year,old_code,count\n{rows}")
   tables
 }
 

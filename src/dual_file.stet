@@ -1,7 +1,9 @@
 // Reads the year of records that were coded both ways.
 import ./evidence { Evidence, Links, TooManyRecords, is_total, is_unknown_code }
-import ./report { Report }
 import ./sheet { Column, Sheet }
+
+// `unread_columns` has the headings that the report has to name.
+pub data DualFile { evidence: Evidence, unread_columns: List<Text> }
 
 // Reads a region or a code. A row of totals would count its businesses a second time.
 fn read_name(rows: Sheet, column: Column) -> Str {
@@ -25,7 +27,7 @@ pub fn read_code(rows: Sheet, column: Column) -> Str {
 
 // A row is one business, unless there's a count column. A count that's missing or withheld is a
 // mistake here, since the shares would treat it as zero.
-pub fn read_evidence(text: Str, edit report: Report, take links: Links? = none) -> Evidence {
+pub fn read_dual_file(text: Str, take links: Links? = none) -> DualFile {
   var rows = Sheet.open(text)
   region = rows.column("region")
   old_code = rows.column("old_code")
@@ -33,9 +35,11 @@ pub fn read_evidence(text: Str, edit report: Report, take links: Links? = none) 
   count = rows.optional_column("count")
   year = rows.optional_column("year")
 
-  // Any other column may hold the counts, but the file can't show whether it does.
-  if count is none {
-    report.note_unread_columns(rows.other_headings([region, old_code, new_code, year]))
+  // With no count, any other column may hold the counts, but the file can't show whether it does.
+  unread_columns: List<Text> = if count is none {
+    rows.other_headings([region, old_code, new_code, year])
+  } else {
+    []
   }
 
   var evidence = Evidence.new(links), first_year: Int? = none
@@ -65,5 +69,5 @@ pub fn read_evidence(text: Str, edit report: Report, take links: Links? = none) 
     }
   }
 
-  evidence
+  DualFile { evidence, unread_columns }
 }

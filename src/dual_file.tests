@@ -1,17 +1,12 @@
 import ./samples { Few, Record, dual_text }
 import ./sheet { Mistake }
 
-fn evidence_in(text: Str) -> Evidence {
-  var report = Report.new()
-  read_evidence(text, edit report)
-}
-
 fn records_of_52(text: Str) -> List<Int> {
-  evidence_in(text).crosswalk("North", 1)["52"].flows.map(flow => flow.records)
+  read_dual_file(text).evidence.crosswalk("North", 1)["52"].flows.map(flow => flow.records)
 }
 
 fn mistake_in(text: Str) -> Text {
-  _ = evidence_in(text) catch e { return "{e.line}: {e.message}" }
+  _ = read_dual_file(text) catch e { return "{e.line}: {e.message}" }
   "none"
 }
 
@@ -45,8 +40,8 @@ test "other mistakes are refused, with their lines" {
     == "3: the records have to be of one year, and not both 2008 and 2009"
   expect mistake_in("region,old_code,new_code,count\nN,1,1,9223372036854775807\nS,2,2,1\n")
     == "3: the counts add up to more than 9223372036854775807"
-  expect evidence_in("region,old_code,new_code\nN,52\n") fails Mistake { line: 2, .. }
-  expect evidence_in("region,old_code,new_code,Region\n") fails Mistake { line: 1, .. }
+  expect read_dual_file("region,old_code,new_code\nN,52\n") fails Mistake { line: 2, .. }
+  expect read_dual_file("region,old_code,new_code,Region\n") fails Mistake { line: 1, .. }
 }
 
 test "the header of a second file isn't taken for a business" {

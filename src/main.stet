@@ -5,7 +5,7 @@ import streams
 import system
 import unicode
 import ./country { Country }
-import ./dual_file { read_evidence }
+import ./dual_file { read_dual_file }
 import ./evidence { Evidence, Links }
 import ./links_file { read_links }
 import ./old_tables { OldTables, is_old_header }
@@ -87,14 +87,17 @@ fn load_links(given: cli.File?) -> Links? {
 fn load_evidence(options: Options, edit report: Report) -> Evidence {
   links = load_links(options.links)
   text = read_input(options.dual)
-  read_evidence(text, edit report, links) catch mistake { fail mistake_in(options.dual, mistake) }
+  dual = read_dual_file(text, links) catch mistake { fail mistake_in(options.dual, mistake) }
+  report.note_unread_columns(:dual_records, dual.unread_columns)
+  dual.evidence
 }
 
-fn load_tables(files: [cli.File]) -> OldTables {
+fn load_tables(files: [cli.File], edit report: Report) -> OldTables {
   var tables = OldTables.new()
   for file in files {
     text = read_input(file)
-    tables.add_file(text) catch mistake { fail mistake_in(file, mistake) }
+    unread_columns = tables.add_file(text) catch mistake { fail mistake_in(file, mistake) }
+    report.note_unread_columns(:old_tables, unread_columns)
   }
 
   tables
@@ -177,7 +180,7 @@ fn run_series(table_files: [cli.File], options: Options, name: Text?) {
   refuse_to_overwrite(table_files + options.inputs(), options.out)
   var report = Report.new()
   evidence = load_evidence(options, edit report)
-  tables = load_tables(table_files)
+  tables = load_tables(table_files, edit report)
   country = start_country(name, tables, evidence)
   io.save_or_print(
     options.out?.path(),

@@ -19,10 +19,7 @@ fn YearTable.add(edit self, code: Str, figure: Figure) -> Bool {
   true
 }
 
-pub type OldTables {
-  pub readonly by_region: Map<Text, Map<Int, YearTable>> = Map(),
-  pub readonly unread_columns: Set<Text> = Set(),  // In the order first met.
-}
+pub type OldTables { pub readonly by_region: Map<Text, Map<Int, YearTable>> = Map() }
 
 pub fn OldTables.new() -> OldTables { OldTables {} }
 
@@ -36,7 +33,8 @@ pub fn is_old_header(headings: [Text]) -> Bool {
   has_columns(headings, ["region", "year", "old_code", "count"])
 }
 
-pub fn OldTables.add_file(edit self, text: Str) {
+// Returns the headings of the columns that weren't read, which the report has to name.
+pub fn OldTables.add_file(edit self, text: Str) -> List<Text> {
   var rows = Sheet.open(text)
   region_column = rows.column("region")
   year_column = rows.column("year")
@@ -49,13 +47,6 @@ pub fn OldTables.add_file(edit self, text: Str) {
       "there's a column called \"quality\", but marks in the old tables are read only from count"
     )
   }
-
-  @unread_columns.extend(rows.other_headings([
-    region_column,
-    year_column,
-    code_column,
-    count_column,
-  ]))
 
   while rows.next() {
     region = rows.name(region_column)
@@ -75,4 +66,6 @@ pub fn OldTables.add_file(edit self, text: Str) {
       fail rows.mistake("{region}'s counts in {year} add up to more than {Int.max_value()}")
     }
   }
+
+  rows.other_headings([region_column, year_column, code_column, count_column])
 }

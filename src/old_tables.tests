@@ -2,7 +2,7 @@ const header = "region,year,old_code,count\n"
 
 fn read_files(files: [Text]) -> OldTables {
   var tables = OldTables.new()
-  for rows in files { tables.add_file(header + rows) }
+  for rows in files { _ = tables.add_file(header + rows) }
   tables
 }
 

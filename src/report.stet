@@ -7,6 +7,13 @@ import ./evidence { Crosswalk, Evidence }
 import ./figures { Figure }
 import ./recast { Cell, OldTable }
 
+// The inputs whose unread columns are reported, in the order of their lines. The old tables can be
+// many files with the same header, so their names are listed just once.
+pub table Input | lists_repeats: Bool | warning: Str {
+  dual_records  | true                | "the dual-coded records have no count column, so each row is one business"
+  old_tables    | false               | "marks in the old tables are read only from count"
+}
+
 // One old code's unassigned figures, over all regions and years.
 type Unassigned {
   businesses: i128 = 0,  // Each table's total fits in an Int, but their sum may not.
@@ -15,8 +22,7 @@ type Unassigned {
 }
 
 pub type Report {
-  unread_columns: List<Text> = [],  // Of the dual-coded records.
-  unread_table_columns: List<Text> = [],
+  unread_columns: Map<Input, List<Text>> = Map(),
   tables: Int = 0,
   unassigned: Map<Text, Unassigned> = Map(),
   regions_without_records: List<Text> = [],
@@ -61,13 +67,8 @@ pub fn Report.new() -> Report {
   Report {}
 }
 
-// Call this if the dual-coded records have no count column.
-pub fn Report.note_unread_columns(edit self, take headings: List<Text>) {
-  @unread_columns = headings
-}
-
-pub fn Report.note_unread_table_columns(edit self, take headings: List<Text>) {
-  @unread_table_columns = headings
+pub fn Report.note_unread_columns(edit self, input: Input, take headings: List<Text>) {
+  @unread_columns.get_or_insert(input, []).append(headings)
 }
 
 // Call this once for each table, even if it has nothing unassigned.
@@ -167,9 +168,12 @@ fn set_aside_line(old_code: Str, evidence: Evidence) -> Text {
   "old code {old_code} has records that follow no link. Set aside: {set_aside} of {all}"
 }
 
-fn unread_line(reason: Str, headings: [Text]) -> Text {
-  names = headings.map(heading => if heading.is_empty() { "(no name)" } else { heading })
-  "{reason}. Not read: {names.join(", ")}"
+fn Report.unread_line(self, input: Input) -> Text? {
+  headings = try @unread_columns.get(input)
+  if headings.is_empty() { return none }
+  listed = if input.lists_repeats { headings } else { Set.of(headings).keys() }
+  names = listed.map(heading => if heading.is_empty() { "(no name)" } else { heading })
+  "{input.warning}. Not read: {names.join(", ")}"
 }
 
 pub fn Report.lines(self, evidence: Evidence) -> List<Text> {
@@ -177,18 +181,7 @@ pub fn Report.lines(self, evidence: Evidence) -> List<Text> {
     total.tables() == 0 or result.has(unassigned_line(old_code, total, evidence))
   }
 
-  var lines = List<Text>()
-  if not @unread_columns.is_empty() {
-    reason = "the dual-coded records have no count column, so each row is one business"
-    lines.push(unread_line(reason, @unread_columns))
-  }
-
-  if not @unread_table_columns.is_empty() {
-    lines.push(
-      unread_line("marks in the old tables are read only from count", @unread_table_columns)
-    )
-  }
-
+  var lines = Input.all.filter_map(input => @unread_line(input))
   for old_code in evidence.set_aside.keys().sorted() {
     lines.push(set_aside_line(old_code, evidence))
   }

@@ -211,7 +211,6 @@ pub fn write_series<E>(
     )
   }
 
-  report.note_unread_table_columns(tables.unread_columns.keys())
   add(header)
   write_regions(tables, evidence, min_records, edit report, edit country, add)
   if country is some(whole) {

@@ -1,7 +1,7 @@
 // Takes generated CSV files through to the output, and compares it with a slow, plain model that
 // shares no code with the program.
 import csv
-import ./dual_file { read_evidence }
+import ./dual_file { DualFile, read_dual_file }
 import ./samples {
   Link, NewCode, OldCode, OtherColumn, Record, Region, Row, Threshold, dual_text, flows,
   is_unassigned, kept, loaded, table_text, targets, without_repeats,
@@ -17,8 +17,9 @@ pub fn run_all(
   has_country: Bool = false,
 ) -> Written {
   var tables = OldTables.new(), report = Report.new(), output = List<u8>()
-  tables.add_file(old_rows)
-  evidence = read_evidence(dual, edit report, loaded(links))
+  report.note_unread_columns(:old_tables, tables.add_file(old_rows))
+  DualFile { evidence, unread_columns } = read_dual_file(dual, loaded(links))
+  report.note_unread_columns(:dual_records, unread_columns)
   var country: Country? = none
   if has_country {
     country = Country.new("all", tables, evidence) catch _ { panic("the tables are small") }

@@ -1,15 +1,14 @@
 // Compares the list of shares for generated records with a plain model.
 import csv
-import ./dual_file { read_evidence }
-import ./report { Report }
+import ./dual_file { read_dual_file }
 import ./samples {
   Link, NewCode, OldCode, Record, Region, Threshold, dual_text, flows, is_unassigned, kept, loaded,
   targets,
 }
 
 fn listed_rows(records: [Record], links: List<Link>?, threshold: Threshold) -> List<List<Text>> {
-  var report = Report.new(), output = List<u8>()
-  evidence = read_evidence(dual_text(records), edit report, loaded(links))
+  var output = List<u8>()
+  evidence = read_dual_file(dual_text(records), loaded(links)).evidence
   write_shares(evidence, threshold, bytes => output.extend(bytes))
   csv.rows(output.utf8() else panic("the output is text"), ',')
 }
@@ -97,9 +96,8 @@ test "a share is its row's fraction, to the nearest of four places with halves g
 }
 
 fn listed_share(records: Int, all_records: Int) -> Text {
-  var report = Report.new()
   dual = "region,old_code,new_code,count\nN,a,p,{records}\nN,a,q,{all_records - records}\n"
-  crosswalk_rows("N", read_evidence(dual, edit report).crosswalk("N", 1))[0][5]
+  crosswalk_rows("N", read_dual_file(dual).evidence.crosswalk("N", 1))[0][5]
 }
 
 test "a half goes up, and one record fewer goes down, however many records there are" {

@@ -1,8 +1,7 @@
 // Tries both kinds of input file, with headers as other programs might write them.
 import random
-import ./dual_file { read_evidence }
+import ./dual_file { read_dual_file }
 import ./old_tables { OldTables }
-import ./report { Report }
 
 type Kind = dual | old_table
 type Spelling = plain | capitals | padded | quoted
@@ -37,11 +36,11 @@ fn shuffled(take columns: List<Text>, seed: u64) -> List<Text> {
 }
 
 fn mistake_in(kind: Kind, text: Str) -> Mistake? {
-  var tables = OldTables.new(), report = Report.new()
+  var tables = OldTables.new()
   {
     match kind {
-      :dual => { _ = read_evidence(text, edit report) }
-      :old_table => tables.add_file(text)
+      :dual => { _ = read_dual_file(text) }
+      :old_table => { _ = tables.add_file(text) }
     }
   } catch mistake {
     return mistake
