@@ -25,8 +25,9 @@ pub type Report {
   unread_columns: Map<Input, List<Text>> = Map(),
   tables: Int = 0,
   unassigned: Map<Text, Unassigned> = Map(),
+  absent_undecided_codes: Set<Text> = Set(),  // Those that some table has no row for.
   regions_without_records: List<Text> = [],
-  absent_rows: Int = 0,
+  absent_rows: Int = 0,  // Of the old codes that are assigned.
   first_absent_row: Text? = none,
   lacking: Lacking? = none,
 }
@@ -34,7 +35,7 @@ pub type Report {
 // What the report adds up for each unassigned old code.
 pub spec type Measure = businesses | published_figures | unknown_figures
 
-pub spec fn measure_of(figure: Figure?, measure: Measure) -> Int {
+pub spec fn measure_of_figure(figure: Figure?, measure: Measure) -> Int {
   match (figure, measure) {
     (some(:published(count)), :businesses) => count
     (some(:published(_)), :published_figures) | (some(:unknown(_)), :unknown_figures) => 1
@@ -42,7 +43,7 @@ pub spec fn measure_of(figure: Figure?, measure: Measure) -> Int {
   }
 }
 
-spec fn measure_in(cell: Cell?, measure: Measure) -> Int {
+spec fn measure_of_cell(cell: Cell?, measure: Measure) -> Int {
   match measure {
     :businesses => cell?.known else 0
     :published_figures => if cell?.known is none { 0 } else { 1 }
@@ -71,22 +72,38 @@ pub fn Report.note_unread_columns(edit self, input: Input, take headings: List<T
   @unread_columns.get_or_insert(input, []).append(headings)
 }
 
-// Call this once for each table, even if it has nothing unassigned.
-pub fn Report.note_unassigned(edit self, cells: Map<Text, Cell>) {
+pub fn Report.note_region_without_records(edit self, region: Str) {
+  @regions_without_records.push(region)
+}
+
+// Call this once for each table of each region. `unassigned` is what recasting it left over.
+pub fn Report.note_table(
+  edit self,
+  region: Str,
+  year: Int,
+  table: OldTable,
+  crosswalk: Crosswalk,
+  unassigned: Map<Text, Cell>,
+) {
   claim every code: Text {
     every measure: Measure {
       @noted(code, measure)
-        == (old self).noted(code, measure) + measure_in(cells.get(code), measure)
+        == (old self).noted(code, measure) + measure_of_cell(unassigned.get(code), measure)
     }
   }
 
   @tables += 1
+  @note_unassigned(unassigned)
+  @note_absent_rows(region, year, table, crosswalk)
+}
+
+fn Report.note_unassigned(edit self, cells: Map<Text, Cell>) {
   for old_code, cell in cells {
     invariant every code: Text {
       every measure: Measure {
         @noted(code, measure)
           == (old self).noted(code, measure)
-            + if _rest.has(code) { 0 } else { measure_in(cells.get(code), measure) }
+            + if _rest.has(code) { 0 } else { measure_of_cell(cells.get(code), measure) }
       }
     }
 
@@ -100,36 +117,38 @@ pub fn Report.note_unassigned(edit self, cells: Map<Text, Cell>) {
   }
 }
 
-pub fn Report.note_region_without_records(edit self, region: Str) {
-  @regions_without_records.push(region)
-}
-
-pub fn Report.note_absent_rows(
+fn Report.note_absent_rows(
   edit self,
   region: Str,
   year: Int,
   table: OldTable,
   crosswalk: Crosswalk,
 ) {
-  claim every code: Text {
-    every measure: Measure { @noted(code, measure) == (old self).noted(code, measure) }
-  }
-
   for old_code, shares in crosswalk {
     if table.has(old_code) { continue }
-
-    // An unassigned code's gaps have a line of their own, which this gets even if no table has it.
     if shares.is_undecided() {
-      _ = @unassigned.get_or_insert(old_code, Unassigned {})
-      continue
+      @absent_undecided_codes.add(old_code)
+    } else {
+      @absent_rows += 1
+      if @first_absent_row is none { @first_absent_row = "{old_code} in {region} in {year}" }
     }
-
-    @absent_rows += 1
-    if @first_absent_row is none { @first_absent_row = "{old_code} in {region} in {year}" }
   }
 }
 
 pub fn Report.note_lacking_tables(edit self, take lacking: Lacking?) { @lacking = lacking }
+
+fn Report.unread_line(self, input: Input) -> Text? {
+  headings = try @unread_columns.get(input)
+  if headings.is_empty() { return none }
+  listed = if input.lists_repeats { headings } else { Set.of(headings).keys() }
+  names = listed.map(heading => if heading.is_empty() { "(no name)" } else { heading })
+  "{input.warning}. Not read: {names.join(", ")}"
+}
+
+fn set_aside_line(old_code: Str, evidence: Evidence) -> Text {
+  (set_aside, all) = evidence.set_aside_of(old_code)
+  "old code {old_code} has records that follow no link. Set aside: {set_aside} of {all}"
+}
 
 fn Unassigned.tables(self) -> Int { @published + @unknown }
 
@@ -163,58 +182,61 @@ fn unassigned_line(old_code: Str, total: Unassigned, evidence: Evidence) -> Text
   "old code {old_code} {why_unassigned(old_code, evidence)}. Unassigned: {total.amounts()}"
 }
 
-fn set_aside_line(old_code: Str, evidence: Evidence) -> Text {
-  (set_aside, all) = evidence.set_aside_of(old_code)
-  "old code {old_code} has records that follow no link. Set aside: {set_aside} of {all}"
+// Unless the code has links, no new code is marked for these gaps, so only this can show them.
+fn Report.absent_code_line(self, old_code: Str) -> Text? {
+  absent_from = @tables - (@unassigned.get(old_code)?.tables() else 0)
+  if absent_from <= 0 { return none }
+  tables = absent_from.with_noun("table", "tables")
+  "old code {old_code} has no row in {tables}, where it counts as missing"
 }
 
-fn Report.unread_line(self, input: Input) -> Text? {
-  headings = try @unread_columns.get(input)
-  if headings.is_empty() { return none }
-  listed = if input.lists_repeats { headings } else { Set.of(headings).keys() }
-  names = listed.map(heading => if heading.is_empty() { "(no name)" } else { heading })
-  "{input.warning}. Not read: {names.join(", ")}"
+// Each code's amounts, and then its gaps. An undecided code has gaps even if no table has it.
+fn Report.unassigned_lines(self, evidence: Evidence) -> List<Text> {
+  claim every old_code, total in @unassigned {
+    result.has(unassigned_line(old_code, total, evidence))
+  }
+
+  var lines = List<Text>()
+  only_absent = @absent_undecided_codes.keys().filter(code => not @unassigned.has(code))
+  codes = (@unassigned.keys() + only_absent).sorted()
+  for at, old_code in codes {
+    invariant every code in codes[..at] {
+      not @unassigned.has(code) or lines.has(unassigned_line(code, @unassigned[code], evidence))
+    }
+
+    if @unassigned.get(old_code) is some(total) {
+      lines.push(unassigned_line(old_code, total, evidence))
+    }
+
+    if @absent_code_line(old_code) is some(line) { lines.push(line) }
+  }
+
+  lines
+}
+
+fn region_line(region: Str) -> Text {
+  "region {region} has no dual-coded records, so it gets the national shares"
+}
+
+fn Report.absent_rows_line(self) -> Text? {
+  "figures that have no row count as missing: {@absent_rows}, such as {try @first_absent_row}"
+}
+
+fn Report.lacking_line(self) -> Text? {
+  Lacking { tables, region, year } = try @lacking
+  "tables that the country lacks: {tables}, such as {region} in {year}"
 }
 
 pub fn Report.lines(self, evidence: Evidence) -> List<Text> {
   claim every old_code, total in @unassigned {
-    total.tables() == 0 or result.has(unassigned_line(old_code, total, evidence))
+    result.has(unassigned_line(old_code, total, evidence))
   }
 
   var lines = Input.all.filter_map(input => @unread_line(input))
-  for old_code in evidence.set_aside.keys().sorted() {
-    lines.push(set_aside_line(old_code, evidence))
-  }
-
-  codes = @unassigned.keys().sorted()
-  for at, old_code in codes {
-    invariant every code in codes[..at] {
-      @unassigned[code].tables() == 0
-        or lines.has(unassigned_line(code, @unassigned[code], evidence))
-    }
-
-    total = @unassigned[old_code]
-    if total.tables() != 0 { lines.push(unassigned_line(old_code, total, evidence)) }
-
-    // Unless the code has links, no new code is marked for these gaps, so only this can show them.
-    absent_from = @tables - total.tables()
-    if absent_from > 0 {
-      tables = absent_from.with_noun("table", "tables")
-      lines.push("old code {old_code} has no row in {tables}, where it counts as missing")
-    }
-  }
-
-  for region in @regions_without_records {
-    lines.push("region {region} has no dual-coded records, so it gets the national shares")
-  }
-
-  if @first_absent_row is some(example) {
-    lines.push("figures that have no row count as missing: {@absent_rows}, such as {example}")
-  }
-
-  if @lacking is some(Lacking { tables, region, year }) {
-    lines.push("tables that the country lacks: {tables}, such as {region} in {year}")
-  }
-
+  lines.append(evidence.set_aside.keys().sorted().map(code => set_aside_line(code, evidence)))
+  lines.append(@unassigned_lines(evidence))
+  lines.append(@regions_without_records.map(region => region_line(region)))
+  if @absent_rows_line() is some(line) { lines.push(line) }
+  if @lacking_line() is some(line) { lines.push(line) }
   lines
 }

@@ -9,7 +9,7 @@ import ./csv_text { csv_text }
 import ./evidence { Evidence, is_total }
 import ./old_tables { OldTables, YearTable }
 import ./recast { NewTable, recast }
-import ./report { Measure, Report, measure_of }
+import ./report { Measure, Report, measure_of_figure }
 import ./series_rows { header, table_rows }
 import ./shares { MinRecords }
 
@@ -17,7 +17,7 @@ type Years = Map<Int, YearTable>
 
 // An old code's figures in some of a region's years, added up.
 spec fn in_years(years: Years, which: [Int], old_code: Text, measure: Measure) -> Int {
-  which.sum(year => measure_of(years.get(year)?.figures.get(old_code), measure))
+  which.sum(year => measure_of_figure(years.get(year)?.figures.get(old_code), measure))
 }
 
 // The same, in every year of some regions.
@@ -104,8 +104,7 @@ fn write_region<E>(
 
     old_table = years[year].figures
     new_table = recast(old_table, crosswalk)
-    report.note_absent_rows(region, year, old_table, crosswalk)
-    report.note_unassigned(new_table.unassigned)
+    report.note_table(region, year, old_table, crosswalk, new_table.unassigned)
     if edit country is some(whole) { whole.add(year, new_table) }
     add(csv_text(table_rows(region, year, new_table)))
   }
