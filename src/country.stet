@@ -6,8 +6,10 @@ import ./recast { Cell, Mark, NewTable, has_mark, known_at, known_sum, published
 pub type Country {
   pub readonly name: Text,
   pub readonly regions: List<Text>,  // In order. Some may have no tables.
-  pub readonly sums: Map<Int, NewTable> = Map(),
 }
+
+// The regions' recast tables, added up for each year.
+pub type Sums = Map<Int, NewTable>
 
 pub spec fn is_in_country(region: Text, tables: OldTables, evidence: Evidence) -> Bool {
   tables.by_region.has(region) or evidence.has_kept_records(region)
@@ -83,7 +85,7 @@ pub fn Country.new(name: Str, tables: OldTables, evidence: Evidence) -> Country 
       or evidence.named_regions.has(name)
       or (any region, _ in tables.by_region { is_total(region) })
       or any year: Int { old_total(tables, year) > Int.max_value() })
-  claim if succeeds { result.name == name and result.sums.is_empty() }
+  claim if succeeds { result.name == name }
   claim if succeeds {
     every region: Text {
       result.regions.has(region) == is_in_country(region, tables, evidence)
@@ -118,23 +120,20 @@ pub spec fn has_gained(before: NewTable?, after: NewTable?, table: NewTable?) ->
 }
 
 // Call this once for each table of each region.
-pub fn Country.add(edit self, year: Int, table: NewTable) {
-  claim @name == old @name and @regions == old @regions
-  claim has_gained((old @sums).get(year), @sums.get(year), table)
+pub fn add_to_sums(edit sums: Sums, year: Int, table: NewTable) {
+  claim has_gained((old sums).get(year), sums.get(year), table)
   claim every other: Int {
-    other == year or identical(@sums.get(other), (old @sums).get(other))
+    other == year or identical(sums.get(other), (old sums).get(other))
   }
 
-  @sums.get_or_insert(year, NewTable { cells: Map(), unassigned: Map() }).add(table)
+  sums.get_or_insert(year, NewTable { cells: Map(), unassigned: Map() }).add(table)
 }
 
-pub fn Country.years(self) -> List<Int> { @sums.keys().sorted() }
-
-// How many tables the regions lack, in the years that have been added, and the first of them.
+// How many tables the regions lack, and the first of them.
 pub data Lacking { tables: Int, region: Text, year: Int }
 
-pub fn Country.lacking(self, tables: OldTables) -> Lacking? {
-  years = @years()
+// `years` has all those of the old tables, in order.
+pub fn Country.lacking(self, years: [Int], tables: OldTables) -> Lacking? {
   count = @regions.sum(region => years.size - (tables.by_region.get(region)?.size else 0))
   for region in @regions {
     year = years.first_where(year => tables.figures_of(region, year) is none) else continue
@@ -195,16 +194,15 @@ fn mark_missing(edit cells: Map<Text, Cell>, is_missing: fn(Text) -> Bool) {
 
 // A region has no row to add for a year that it lacks, or for an unassigned code that its table
 // lacks. Those figures are missing, and not zero.
-pub fn Country.table(self, year: Int, tables: OldTables) -> NewTable {
-  require @sums.has(year)
-  claim every amount: Amount { amount_in(result, amount) == amount_in(@sums[year], amount) }
+pub fn Country.table(self, year: Int, sum: NewTable, tables: OldTables) -> NewTable {
+  claim every amount: Amount { amount_in(result, amount) == amount_in(sum, amount) }
   claim every sign: Sign {
     has_sign(result, sign)
-      == (has_sign(@sums[year], sign)
+      == (has_sign(sum, sign)
         or is_left_out(result, tables, region => @regions.has(region), year, sign))
   }
 
-  var table = @sums[year]
+  var table = sum
   lacks_a_region = @regions.any(region => tables.figures_of(region, year) is none)
   mark_missing(edit table.cells, _ => lacks_a_region)
   mark_missing(

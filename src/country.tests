@@ -13,14 +13,15 @@ fn country_table(rows: Str, year: Int = 1990) -> NewTable {
   evidence.add("North", "A", "1", 4)
   evidence.add("North", "B", "2", 3)
   evidence.add("North", "B", "3", 1)
-  var country = Country.new("All", tables, evidence)
+  country = Country.new("All", tables, evidence)
+  var sums: Sums = Map()
   for region, years in tables.by_region {
     for its_year, table in years {
-      country.add(its_year, recast(table.figures, evidence.crosswalk(region, 4)))
+      add_to_sums(edit sums, its_year, recast(table.figures, evidence.crosswalk(region, 4)))
     }
   }
 
-  country.table(year, tables)
+  country.table(year, sums[year], tables)
 }
 
 // The count, the partial count and the mark.

@@ -87,24 +87,18 @@ spec fn is_country_table(
 
 proof fn sum_gives_country_table(
   country: Country,
+  sum: NewTable,
   tables: OldTables,
   year: Int,
   evidence: Evidence,
   min_records: MinRecords,
 ) {
-  require is_sum_of(
-    country.sums.get(year),
-    tables,
-    tables.by_region.keys(),
-    year,
-    evidence,
-    min_records,
-  )
+  require is_sum_of(sum, tables, tables.by_region.keys(), year, evidence, min_records)
   require every region: Text {
     country.regions.has(region) == is_in_country(region, tables, evidence)
   }
 
-  claim if country.sums.has(year) and country.table(year, tables) returns table {
+  claim if country.table(year, sum, tables) returns table {
     is_country_table(table, tables, year, evidence, min_records)
   }
 }

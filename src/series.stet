@@ -2,8 +2,8 @@
 part country_rules
 
 import ./country {
-  Amount, Country, Sign, amount_in, has_gained, has_sign, is_in_country, is_left_out, old_total,
-  published_in,
+  Amount, Country, Sign, Sums, add_to_sums, amount_in, has_gained, has_sign, is_in_country,
+  is_left_out, old_total, published_in,
 }
 import ./csv_text { csv_text }
 import ./evidence { Evidence, is_total }
@@ -49,8 +49,9 @@ fn write_region<E>(
   years: Years,
   evidence: Evidence,
   min_records: MinRecords,
+  has_country: Bool,
+  edit sums: Sums,
   edit report: Report,
-  edit country: Country?,
   add: fn([u8]) fails E,
 ) {
   claim if succeeds {
@@ -63,12 +64,11 @@ fn write_region<E>(
   }
 
   // The country gains each of the region's tables, just once.
-  claim country?.name == (old country)?.name and country?.regions == (old country)?.regions
-  claim if succeeds and country is not none {
+  claim if succeeds and has_country {
     every year: Int {
       has_gained(
-        (old country)?.sums.get(year),
-        country?.sums.get(year),
+        (old sums).get(year),
+        sums.get(year),
         recast_in(region, years, year, evidence, min_records),
       )
         and amount_in(recast_in(region, years, year, evidence, min_records), :all_rows)
@@ -87,84 +87,25 @@ fn write_region<E>(
       (code, measure) => in_years(years, in_order[..at], code, measure),
     )
 
-    invariant country?.name == (old country)?.name and country?.regions == (old country)?.regions
-    invariant country is none or every other: Int {
+    invariant not has_country or every other: Int {
       if in_order[..at].has(other) {
         has_gained(
-          (old country)?.sums.get(other),
-          country?.sums.get(other),
+          (old sums).get(other),
+          sums.get(other),
           recast_in(region, years, other, evidence, min_records),
         )
           and amount_in(recast_in(region, years, other, evidence, min_records), :all_rows)
             == published_in(years, other)
       } else {
-        identical(country?.sums.get(other), (old country)?.sums.get(other))
+        identical(sums.get(other), (old sums).get(other))
       }
     }
 
     old_table = years[year].figures
     new_table = recast(old_table, crosswalk)
     report.note_table(region, year, old_table, crosswalk, new_table.unassigned)
-    if edit country is some(whole) { whole.add(year, new_table) }
+    if has_country { add_to_sums(edit sums, year, new_table) }
     add(csv_text(table_rows(region, year, new_table)))
-  }
-}
-
-fn write_regions<E>(
-  tables: OldTables,
-  evidence: Evidence,
-  min_records: MinRecords,
-  edit report: Report,
-  edit country: Country?,
-  add: fn([u8]) fails E,
-) {
-  proved require if country is some(whole) { whole.sums.is_empty() }
-
-  // Rows are only made from a region's own table for that year, and that region's own shares.
-  claim before table_rows(region, year, new_table) {
-    tables.by_region.get(region)?.get(year) is some(table)
-      and identical(new_table, recast(table.figures, evidence.crosswalk(region, min_records)))
-  }
-
-  // The report gets each figure whose code is unassigned, in every region and year, just once.
-  claim if succeeds {
-    has_noted(
-      old report,
-      report,
-      evidence,
-      (code, measure) => in_regions(tables, tables.by_region.keys(), code, measure),
-    )
-  }
-
-  claim country?.name == (old country)?.name and country?.regions == (old country)?.regions
-  claim if succeeds and country is some(whole) {
-    every year: Int {
-      is_sum_of(whole.sums.get(year), tables, tables.by_region.keys(), year, evidence, min_records)
-    }
-  }
-
-  regions = tables.by_region.keys().sorted()
-  for at, region in regions {
-    invariant has_noted(
-      old report,
-      report,
-      evidence,
-      (code, measure) => in_regions(tables, regions[..at], code, measure),
-    )
-
-    invariant country?.name == (old country)?.name and country?.regions == (old country)?.regions
-    invariant country is none or every year: Int {
-      is_sum_of(country?.sums.get(year), tables, regions[..at], year, evidence, min_records)
-    }
-
-    years = tables.by_region[region]
-    write_region(region, years, evidence, min_records, edit report, edit country, add)
-  }
-}
-
-fn write_country<E>(country: Country, tables: OldTables, add: fn([u8]) fails E) {
-  for year in country.years() {
-    add(csv_text(table_rows(country.name, year, country.table(year, tables))))
   }
 }
 
@@ -173,12 +114,12 @@ pub fn write_series<E>(
   tables: OldTables,
   evidence: Evidence,
   min_records: MinRecords,
-  take country: Country?,
+  country: Country?,
   edit report: Report,
   add: fn([u8]) fails E,
 ) {
   proved require if country is some(whole) {
-    whole.sums.is_empty() and not tables.by_region.has(whole.name) and every region: Text {
+    not tables.by_region.has(whole.name) and every region: Text {
       whole.regions.has(region) == is_in_country(region, tables, evidence)
     }
   }
@@ -195,8 +136,7 @@ pub fn write_series<E>(
     if tables.by_region.has(name) {
       identical(some(new_table), table_of(tables, name, year, evidence, min_records))
     } else {
-      (old country)?.name == name
-        and is_country_table(new_table, tables, year, evidence, min_records)
+      country?.name == name and is_country_table(new_table, tables, year, evidence, min_records)
     }
   }
 
@@ -211,17 +151,38 @@ pub fn write_series<E>(
   }
 
   add(header)
-  write_regions(tables, evidence, min_records, edit report, edit country, add)
-  if country is some(whole) {
-    prove every year: Int {
-      if whole.sums.has(year) and whole.table(year, tables) returns table {
-        is_country_table(table, tables, year, evidence, min_records)
-      }
-    } by {
-      sum_gives_country_table(whole, tables, year, evidence, min_records)
+  var sums: Sums = Map()
+  has_country = country is not none
+  regions = tables.by_region.keys().sorted()
+  for at, region in regions {
+    invariant has_noted(
+      old report,
+      report,
+      evidence,
+      (code, measure) => in_regions(tables, regions[..at], code, measure),
+    )
+
+    invariant not has_country or every year: Int {
+      is_sum_of(sums.get(year), tables, regions[..at], year, evidence, min_records)
     }
 
-    report.note_lacking_tables(whole.lacking(tables))
-    write_country(whole, tables, add)
+    write_region(
+      region,
+      tables.by_region[region],
+      evidence,
+      min_records,
+      has_country,
+      edit sums,
+      edit report,
+      add,
+    )
+  }
+
+  whole = country else return
+  years = sums.keys().sorted()
+  report.note_lacking_tables(whole.lacking(years, tables))
+  for year in years {
+    proof sum_gives_country_table(whole, sums[year], tables, year, evidence, min_records)
+    add(csv_text(table_rows(whole.name, year, whole.table(year, sums[year], tables))))
   }
 }
