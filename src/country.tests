@@ -1,5 +1,3 @@
-import ./recast { recast }
-
 fn old_tables(rows: Str) -> OldTables {
   var tables = OldTables.new()
   _ = tables.add_file("region,year,old_code,count\n{rows}")

@@ -7,6 +7,7 @@ import unicode
 import ./country { Country }
 import ./dual_file { read_dual_file }
 import ./evidence { Evidence, Links }
+import ./inputs { Inputs }
 import ./links_file { read_links }
 import ./old_tables { OldTables, is_old_header }
 import ./report { Report }
@@ -182,14 +183,15 @@ fn run_series(table_files: [cli.File], options: Options, name: Text?) {
   evidence = load_evidence(options, edit report)
   tables = load_tables(table_files, edit report)
   country = start_country(name, tables, evidence)
+  inputs = Inputs { tables, evidence, min_records: options.min_records }
   io.save_or_print(
     options.out?.path(),
-    add => write_series(tables, evidence, options.min_records, country, edit report, add),
+    add => write_series(inputs, country, edit report, add),
   ) catch e {
     fail Failure.cannot_write("{e}")
   }
 
-  print_report(report, evidence)
+  print_report(report, inputs.evidence)
 }
 
 fn run_shares(options: Options) {

@@ -2,7 +2,7 @@
 // set aside, the columns that may hold counts or marks but weren't read, the tables that the
 // country lacks, and the signs of a region or a code that's spelled differently from one kind of
 // file to another.
-import ./country { Lacking }
+import ./country { LackingTables }
 import ./evidence { Crosswalk, Evidence }
 import ./figures { Figure }
 import ./recast { Cell, OldTable }
@@ -29,7 +29,7 @@ pub type Report {
   regions_without_records: List<Text> = [],
   absent_rows: Int = 0,  // Of the old codes that are assigned.
   first_absent_row: Text? = none,
-  lacking: Lacking? = none,
+  lacking_tables: LackingTables? = none,
 }
 
 // What the report adds up for each unassigned old code.
@@ -135,7 +135,9 @@ fn Report.note_absent_rows(
   }
 }
 
-pub fn Report.note_lacking_tables(edit self, take lacking: Lacking?) { @lacking = lacking }
+pub fn Report.note_lacking_tables(edit self, take lacking_tables: LackingTables?) {
+  @lacking_tables = lacking_tables
+}
 
 fn Report.unread_line(self, input: Input) -> Text? {
   headings = try @unread_columns.get(input)
@@ -223,7 +225,7 @@ fn Report.absent_rows_line(self) -> Text? {
 }
 
 fn Report.lacking_line(self) -> Text? {
-  Lacking { tables, region, year } = try @lacking
+  LackingTables { tables, region, year } = try @lacking_tables
   "tables that the country lacks: {tables}, such as {region} in {year}"
 }
 

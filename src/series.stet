@@ -1,17 +1,15 @@
 // Writes the recast series as CSV, sorted by region, year and code, and then the country's tables.
-part country_rules
-
 import ./country {
-  Amount, Country, Sign, Sums, add_to_sums, amount_in, has_gained, has_sign, is_in_country,
-  is_left_out, old_total, published_in,
+  Country, Sums, add_to_sums, are_sums_of, have_gained_years, one_more_region, one_more_year,
+  order_is_ignored,
 }
 import ./csv_text { csv_text }
-import ./evidence { Evidence, is_total }
+import ./evidence { Evidence }
+import ./inputs { Inputs }
 import ./old_tables { OldTables, YearTable }
-import ./recast { NewTable, recast }
+import ./recast { recast }
 import ./report { Measure, Report, measure_of_figure }
 import ./series_rows { header, table_rows }
-import ./shares { MinRecords }
 
 type Years = Map<Int, YearTable>
 
@@ -44,145 +42,113 @@ spec fn has_noted(
   }
 }
 
+// If there's a country, this also adds the region's tables to `sums`.
 fn write_region<E>(
   region: Str,
-  years: Years,
-  evidence: Evidence,
-  min_records: MinRecords,
+  inputs: Inputs,
   has_country: Bool,
   edit sums: Sums,
   edit report: Report,
   add: fn([u8]) fails E,
 ) {
+  proved require inputs.tables.by_region.has(region)
   claim if succeeds {
     has_noted(
       old report,
       report,
-      evidence,
-      (code, measure) => in_years(years, years.keys(), code, measure),
+      inputs.evidence,
+      (code, measure) => in_regions(inputs.tables, [region], code, measure),
     )
   }
 
-  // The country gains each of the region's tables, just once.
   claim if succeeds and has_country {
-    every year: Int {
-      has_gained(
-        (old sums).get(year),
-        sums.get(year),
-        recast_in(region, years, year, evidence, min_records),
-      )
-        and amount_in(recast_in(region, years, year, evidence, min_records), :all_rows)
-          == published_in(years, year)
-    }
+    have_gained_years(old sums, sums, inputs, region, inputs.tables.by_region[region].keys())
   }
 
-  if not evidence.has_region(region) { report.note_region_without_records(region) }
-  crosswalk = evidence.crosswalk(region, min_records)
+  if not inputs.evidence.has_region(region) { report.note_region_without_records(region) }
+  crosswalk = inputs.evidence.crosswalk(region, inputs.min_records)
+  years = inputs.tables.by_region[region]
   in_order = years.keys().sorted()
   for at, year in in_order {
     invariant has_noted(
       old report,
       report,
-      evidence,
+      inputs.evidence,
       (code, measure) => in_years(years, in_order[..at], code, measure),
     )
 
-    invariant not has_country or every other: Int {
-      if in_order[..at].has(other) {
-        has_gained(
-          (old sums).get(other),
-          sums.get(other),
-          recast_in(region, years, other, evidence, min_records),
-        )
-          and amount_in(recast_in(region, years, other, evidence, min_records), :all_rows)
-            == published_in(years, other)
-      } else {
-        identical(sums.get(other), (old sums).get(other))
-      }
-    }
+    invariant not has_country or have_gained_years(old sums, sums, inputs, region, in_order[..at])
 
     old_table = years[year].figures
     new_table = recast(old_table, crosswalk)
+    prove identical(some(new_table), inputs.recast_table(region, year))
     report.note_table(region, year, old_table, crosswalk, new_table.unassigned)
-    if has_country { add_to_sums(edit sums, year, new_table) }
+    if has_country {
+      spec before = sums
+      add_to_sums(edit sums, year, new_table)
+      proof one_more_year(old sums, before, sums, inputs, region, in_order, at)
+    }
+
     add(csv_text(table_rows(region, year, new_table)))
   }
 }
 
 // Passes the output to `add` a table at a time, so that it needn't all be in memory.
 pub fn write_series<E>(
-  tables: OldTables,
-  evidence: Evidence,
-  min_records: MinRecords,
+  inputs: Inputs,
   country: Country?,
   edit report: Report,
   add: fn([u8]) fails E,
 ) {
-  proved require if country is some(whole) {
-    not tables.by_region.has(whole.name) and every region: Text {
-      whole.regions.has(region) == is_in_country(region, tables, evidence)
-    }
-  }
-
-  // No totals are added into the country, and its own records are no evidence.
-  proved require if country is some(whole) {
-    (every region, _ in tables.by_region { not is_total(region) })
-      and every record in evidence.records { record.region != whole.name }
-  }
+  proved require if country is some(whole) { whole.is_made_of(inputs.tables, inputs.evidence) }
 
   // A region's rows are made from its own table and shares, with a country or without. Any other
   // rows are the country's, and are the sum of the regions'.
   claim before table_rows(name, year, new_table) {
-    if tables.by_region.has(name) {
-      identical(some(new_table), table_of(tables, name, year, evidence, min_records))
+    if inputs.tables.by_region.has(name) {
+      identical(some(new_table), inputs.recast_table(name, year))
     } else {
-      country?.name == name and is_country_table(new_table, tables, year, evidence, min_records)
+      country is some(whole) and whole.name == name and whole.is_table_for(year, new_table, inputs)
     }
   }
 
-  // The report has the regions' unassigned figures, and none of the country's.
+  // The report gets each of the regions' unassigned figures just once, and none of the country's.
   claim if succeeds {
     has_noted(
       old report,
       report,
-      evidence,
-      (code, measure) => in_regions(tables, tables.by_region.keys(), code, measure),
+      inputs.evidence,
+      (code, measure) => in_regions(inputs.tables, inputs.tables.by_region.keys(), code, measure),
     )
   }
 
   add(header)
   var sums: Sums = Map()
   has_country = country is not none
-  regions = tables.by_region.keys().sorted()
+  regions = inputs.tables.by_region.keys().sorted()
   for at, region in regions {
     invariant has_noted(
       old report,
       report,
-      evidence,
-      (code, measure) => in_regions(tables, regions[..at], code, measure),
+      inputs.evidence,
+      (code, measure) => in_regions(inputs.tables, regions[..at], code, measure),
     )
 
-    invariant not has_country or every year: Int {
-      is_sum_of(sums.get(year), tables, regions[..at], year, evidence, min_records)
+    invariant not has_country or are_sums_of(sums, inputs, regions[..at])
+
+    spec before = sums
+    write_region(region, inputs, has_country, edit sums, edit report, add)
+    prove if has_country { are_sums_of(sums, inputs, regions[..at + 1]) } by {
+      one_more_region(before, sums, inputs, regions, at)
     }
-
-    write_region(
-      region,
-      tables.by_region[region],
-      evidence,
-      min_records,
-      has_country,
-      edit sums,
-      edit report,
-      add,
-    )
   }
 
   whole = country else return
+  proof order_is_ignored(sums, inputs, regions, inputs.tables.by_region.keys())
   years = sums.keys().sorted()
-  report.note_lacking_tables(whole.lacking(years, tables))
+  report.note_lacking_tables(whole.lacking_tables(years, inputs.tables))
   for year in years {
-    proof sum_gives_country_table(whole, sums[year], tables, year, evidence, min_records)
-    add(csv_text(table_rows(whole.name, year, whole.table(year, sums[year], tables))))
+    proof whole.sums_give_its_table(year, sums, inputs)
+    add(csv_text(table_rows(whole.name, year, whole.table(year, sums[year], inputs.tables))))
   }
 }

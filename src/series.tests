@@ -6,6 +6,7 @@ import ./samples {
   Link, NewCode, OldCode, OtherColumn, Record, Region, Row, Threshold, dual_text, flows,
   is_unassigned, kept, loaded, table_text, targets, without_repeats,
 }
+import ./shares { MinRecords }
 
 pub data Written { series: Text, report: List<Text> }
 
@@ -25,7 +26,12 @@ pub fn run_all(
     country = Country.new("all", tables, evidence) catch _ { panic("the tables are small") }
   }
 
-  write_series(tables, evidence, min_records, country, edit report, bytes => output.extend(bytes))
+  write_series(
+    Inputs { tables, evidence, min_records },
+    country,
+    edit report,
+    bytes => output.extend(bytes),
+  )
   series = output.into_text() else panic("the output is text")
   Written { series, report: report.lines(evidence) }
 }
