@@ -189,7 +189,7 @@ table. They have two limits that several rules share:
 - A new code has just the marks of the old figures that flow to it, and their weakest basis. If an
   old code has several links and no kept records, a count above 0 marks each link as missing.
 
-**A region's rows,** proved of the text in their cells (src/series_rows.stet, src/series_rules.stet):
+**A region's rows,** proved of the text in their cells (src/series_rows.stet, src/series_rows_rules.stet):
 - A table has a row for each new code and each unassigned figure, and no others. `count` and
   `partial_count` together add up to its published old counts.
 - With links, its new codes are just those in the links, and none shows more businesses than the old

@@ -27,14 +27,15 @@ fn totals_by_year(tables: OldTables) -> Map<Int, i128> {
   var totals = Map<Int, i128>()
   for _, years in tables.by_region {
     invariant every year: Int {
-      (totals.get(year) else 0) + _rest.entry_list().sum(entry => published_in(entry.value, year))
+      (totals.get(year) else 0)
+          + _rest.entry_list().sum(entry => published_in_region(entry.value, year))
         == old_total(tables, year)
     }
 
     spec before = totals
     for year, table in years {
       invariant every other: Int {
-        gain = if _rest.has(other) { 0 } else { published_in(years, other) }
+        gain = if _rest.has(other) { 0 } else { published_in_region(years, other) }
         (totals.get(other) else 0) == (before.get(other) else 0) + gain
       }
 
@@ -73,7 +74,7 @@ pub fn Country.new(name: Str, tables: OldTables, evidence: Evidence) -> Country 
 
 // Call this once for each table of each region.
 pub fn add_to_sums(edit sums: Sums, year: Int, table: NewTable) {
-  claim has_gained_only(old sums, sums, year, table)
+  claim have_gained_one_table(old sums, sums, year, table)
 
   sums.get_or_insert(year, NewTable { cells: Map(), unassigned: Map() }).add(table)
 }

@@ -39,21 +39,21 @@ spec fn has_row_mark(table: NewTable?, row_mark: RowMark) -> Bool {
   }
 }
 
-spec fn published_in(years: Map<Int, YearTable>, year: Int) -> Int {
+spec fn published_in_region(years: Map<Int, YearTable>, year: Int) -> Int {
   if years.get(year) is some(table) { published_sum(table.figures) } else { 0 }
 }
 
 // The published old counts of these regions in one year.
-spec fn published_by(tables: OldTables, regions: [Text], year: Int) -> Int {
+spec fn published_in_regions(tables: OldTables, regions: [Text], year: Int) -> Int {
   regions.sum(region => if tables.by_region.get(region) is some(years) {
-    published_in(years, year)
+    published_in_region(years, year)
   } else {
     0
   })
 }
 
 spec fn old_total(tables: OldTables, year: Int) -> Int {
-  published_by(tables, tables.by_region.keys(), year)
+  published_in_regions(tables, tables.by_region.keys(), year)
 }
 
 // Whether the country's table for a year has gained another's amounts and marks, and no others.
@@ -68,8 +68,8 @@ spec fn has_gained(before: NewTable?, after: NewTable?, table: NewTable?) -> Boo
     }
 }
 
-// The same of the sums, whose other years are as they were.
-spec fn has_gained_only(before: Sums, after: Sums, year: Int, table: NewTable?) -> Bool {
+// Whether the sums have gained this table in its year, and their other years are as they were.
+spec fn have_gained_one_table(before: Sums, after: Sums, year: Int, table: NewTable?) -> Bool {
   has_gained(before.get(year), after.get(year), table) and every other: Int {
     other == year or identical(after.get(other), before.get(other))
   }
@@ -88,7 +88,7 @@ pub spec fn have_gained_years(
     if years.has(year) {
       table = inputs.recast_table(region, year)
       has_gained(before.get(year), after.get(year), table)
-        and amount_in(table, :all_rows) == published_by(inputs.tables, [region], year)
+        and amount_in(table, :all_rows) == published_in_regions(inputs.tables, [region], year)
     } else {
       identical(after.get(year), before.get(year))
     }
@@ -104,7 +104,7 @@ spec fn is_sum_of(
   year: Int,
   is_added: fn(RowMark) -> Bool,
 ) -> Bool {
-  amount_in(sum, :all_rows) == published_by(inputs.tables, regions, year)
+  amount_in(sum, :all_rows) == published_in_regions(inputs.tables, regions, year)
     and (every amount: Amount {
       amount_in(sum, amount)
         == regions.sum(region => amount_in(inputs.recast_table(region, year), amount))
@@ -232,8 +232,8 @@ pub proof fn one_more_year(
 
   spec table = inputs.recast_table(region, years[at])
 
-  require has_gained_only(before, after, years[at], table)
-  require amount_in(table, :all_rows) == published_by(inputs.tables, [region], years[at])
+  require have_gained_one_table(before, after, years[at], table)
+  require amount_in(table, :all_rows) == published_in_regions(inputs.tables, [region], years[at])
 
   claim have_gained_years(start, after, inputs, region, years[..at + 1])
 

@@ -1,5 +1,5 @@
 // The rows of the series for one region and year, and the rules that they keep.
-part series_rules
+part series_rows_rules
 
 import ./evidence { Crosswalk, Evidence, allows }
 import ./figures { Count, Figure }
@@ -58,21 +58,21 @@ spec fn shows_amount(row: Row, cell: Cell) -> Bool {
     and shows_number(row[partial_column], cell.partial())
 }
 
-spec fn shows_cell(row: Row, new_code: Text, cell: Cell) -> Bool {
+spec fn shows_new_code_cell(row: Row, new_code: Text, cell: Cell) -> Bool {
   row[new_code_column] == new_code
     and shows_amount(row, cell)
     and row[basis_column] == (if cell.known is none { "" } else { cell.basis.name })
     and row[old_code_column] == ""
 }
 
-spec fn shows_remainder(row: Row, old_code: Text, cell: Cell) -> Bool {
+spec fn shows_unassigned_cell(row: Row, old_code: Text, cell: Cell) -> Bool {
   row[new_code_column] == ""
     and shows_amount(row, cell)
     and row[basis_column] == "unassigned"
     and row[old_code_column] == old_code
 }
 
-spec fn shows_unassigned(row: Row, old_code: Text, figure: Figure) -> Bool {
+spec fn shows_unassigned_figure(row: Row, old_code: Text, figure: Figure) -> Bool {
   row[new_code_column] == ""
     and row[partial_column] == ""
     and row[basis_column] == "unassigned"
@@ -103,9 +103,9 @@ pub fn table_rows(region: Str, year: Int, table: NewTable) -> List<Row> {
 
   // There's a row for each new code and then one for each unassigned old code, and no others.
   claim result.size == cells.size + unassigned.size
-  claim every at, entry in cells { shows_cell(result[at], entry.key, entry.value) }
+  claim every at, entry in cells { shows_new_code_cell(result[at], entry.key, entry.value) }
   claim every at, entry in unassigned {
-    shows_remainder(result[cells.size + at], entry.key, entry.value)
+    shows_unassigned_cell(result[cells.size + at], entry.key, entry.value)
   }
 
   claim every row in result {

@@ -18,10 +18,10 @@ proof fn rows_by_code(region: Str, year: Int, table: NewTable) {
     every row in rows {
       if row[basis_column] == "unassigned" {
         code = row[old_code_column]
-        table.unassigned.get(code) is some(cell) and shows_remainder(row, code, cell)
+        table.unassigned.get(code) is some(cell) and shows_unassigned_cell(row, code, cell)
       } else {
         code = row[new_code_column]
-        table.cells.get(code) is some(cell) and shows_cell(row, code, cell)
+        table.cells.get(code) is some(cell) and shows_new_code_cell(row, code, cell)
       }
     }
   }
@@ -130,7 +130,7 @@ pub proof fn unassigned_are_written(
   claim if recast(table, crosswalk) returns new_table
       and table_rows(region, year, new_table) returns rows {
     if table.get(old_code) is some(figure) and not is_assigned(crosswalk, old_code) {
-      any row in rows { shows_unassigned(row, old_code, figure) }
+      any row in rows { shows_unassigned_figure(row, old_code, figure) }
     } else {
       every row in rows {
         row[basis_column] != "unassigned" or row[old_code_column] != old_code
