@@ -251,9 +251,10 @@ pub spec fn are_shares_of(
   min_records: Int,
 ) -> Bool {
   is_firm = coded_as(records, none, old_code) >= min_records
-  basis: Basis = if links is not none
-      and (shares.flows.size == 1 or coded_as(records, none, old_code) == 0) {
-    :linked
+  basis: Basis = if links is not none and shares.flows.size == 1 {
+    :one_link
+  } else if links is not none and coded_as(records, none, old_code) == 0 {
+    :undecided
   } else if shares.flows.size == 1 and is_firm {
     :direct
   } else if coded_as(records, region, old_code) >= min_records {
@@ -283,7 +284,7 @@ pub fn Evidence.crosswalk(self, region: Str, min_records: MinRecords) -> Crosswa
   }
 
   claim every old_code: Text {
-    @assigns(old_code) == (result.get(old_code) is some(shares) and not shares.is_undecided())
+    @assigns(old_code) == (result.get(old_code) is some(shares) and shares.basis is not :undecided)
   }
 
   // They come from this region's records if those are enough, and otherwise from the country's.
@@ -305,7 +306,7 @@ pub fn Evidence.crosswalk(self, region: Str, min_records: MinRecords) -> Crosswa
       are_shares_of(shares, @links, @records, region, code, min_records)
     }
 
-    invariant every code, shares in crosswalk { shares.is_undecided() != @assigns(code) }
+    invariant every code, shares in crosswalk { (shares.basis is :undecided) != @assigns(code) }
 
     national = @national.get(old_code) else Map()
     regional = @by_region.get(region)?.get(old_code) else Map()

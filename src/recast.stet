@@ -9,10 +9,10 @@ pub type OldTable = Map<Text, Figure>
 // What a new code has received from its old codes, or what's left unassigned of an old code.
 pub type Cell {
   pub readonly known: Count? = none,  // The sum of the parts from published counts, if it has any.
-  pub readonly basis: Basis = :linked,  // The weakest basis of those parts.
+  pub readonly basis: Basis = :one_link,  // The weakest basis of those parts.
   pub readonly gap: Gap? = none,  // Set if nobody knows its part of one of its old codes.
 }
-  claim @known is not none or @basis is :linked
+  claim @known is not none or @basis is :one_link
 
 pub data NewTable {
   cells: Map<Text, Cell>,       // By new code.
@@ -100,7 +100,7 @@ pub spec fn published(figure: Figure) -> Int {
 pub spec fn published_sum(figures: Map<Text, Figure>) -> Int { figures.values().sum(published) }
 
 pub spec fn is_assigned(crosswalk: Crosswalk, old_code: Text) -> Bool {
-  crosswalk.get(old_code) is some(shares) and not shares.is_undecided()
+  crosswalk.get(old_code) is some(shares) and shares.basis is not :undecided
 }
 
 // A code that has no row is missing.
@@ -115,12 +115,15 @@ pub spec type Mark =
   | gap          // a figure that's missing or withheld, or businesses that nobody can divide
   | withheld
 
+spec fn has_parts(figure: Figure, shares: Shares) -> Bool {
+  figure is :published(count) and (count == 0 or shares.basis is not :undecided)
+}
+
 pub spec fn leaves_mark(figure: Figure, shares: Shares, mark: Mark) -> Bool {
-  has_parts = figure is :published(count) and (count == 0 or not shares.is_undecided())
   match mark {
     :reached => true
-    :part(basis) => has_parts and Int(shares.basis) >= Int(basis)
-    :gap => not has_parts
+    :part(basis) => has_parts(figure, shares) and Int(shares.basis) >= Int(basis)
+    :gap => not has_parts(figure, shares)
     :withheld => figure is :unknown(:withheld)
   }
 }
@@ -196,32 +199,23 @@ spec fn is_distributed(
   }
 }
 
-// Any link of an undecided code may lack a part, unless there are no businesses to divide.
-fn passed_on(figure: Figure, shares: Shares) -> Figure {
-  if shares.is_undecided() and figure is :published(count) and count > 0 {
-    :unknown(:missing)
-  } else {
-    figure
-  }
-}
-
+// A count that can't be split is like a missing one, since any of its new codes may lack a part.
 fn distribute(edit cells: Map<Text, Cell>, figure: Figure, shares: Shares) {
   claim known_sum(cells)
-    == known_sum(old cells) + if shares.is_undecided() { 0 } else { published(figure) }
+    == known_sum(old cells) + if has_parts(figure, shares) { published(figure) } else { 0 }
   claim is_distributed(old cells, cells, figure, shares, shares.flows.size)
 
-  match passed_on(figure, shares) {
-    :published(count) => {
-      parts = shares.split(count)
-      for at, flow in shares.flows {
-        invariant is_distributed(old cells, cells, figure, shares, at)
-        invariant known_sum(cells) == known_sum(old cells) + parts[..at].sum()
+  if figure is :published(count) and shares.split(count) is some(parts) {
+    for at, flow in shares.flows {
+      invariant is_distributed(old cells, cells, figure, shares, at)
+      invariant known_sum(cells) == known_sum(old cells) + parts[..at].sum()
 
-        // A part that rounds to 0 is added too, since that 0 is an estimate.
-        cells.get_or_insert(flow.new_code, Cell {}).add_part(parts[at], shares.basis)
-      }
+      // A part that rounds to 0 is added too, since that 0 is an estimate.
+      cells.get_or_insert(flow.new_code, Cell {}).add_part(parts[at], shares.basis)
     }
-    :unknown(gap) => for at, flow in shares.flows {
+  } else {
+    gap: Gap = if figure is :unknown(its_gap) { its_gap } else { :missing }
+    for at, flow in shares.flows {
       invariant is_distributed(old cells, cells, figure, shares, at)
 
       cells.get_or_insert(flow.new_code, Cell {}).add_gap(gap)
@@ -248,7 +242,7 @@ pub fn recast(table: OldTable, crosswalk: Crosswalk) -> NewTable {
   // Any figure that relies on a split, or on thin evidence, is an estimate.
   claim every old_code, shares in crosswalk {
     if (shares.flows.size > 1 or shares.basis is :thin)
-        and not shares.is_undecided()
+        and shares.basis is not :undecided
         and table.get(old_code) is some(:published(_)) {
       every flow in shares.flows { is_estimated(result.cells, flow.new_code) }
     }
@@ -263,7 +257,7 @@ pub fn recast(table: OldTable, crosswalk: Crosswalk) -> NewTable {
 
   // So do businesses whose code is undecided.
   claim every old_code, shares in crosswalk {
-    if shares.is_undecided() and table.get(old_code) != :published(0) {
+    if shares.basis is :undecided and table.get(old_code) != :published(0) {
       every flow in shares.flows { has_gap(result.cells, flow.new_code) }
     }
   }
@@ -307,12 +301,9 @@ pub fn recast(table: OldTable, crosswalk: Crosswalk) -> NewTable {
       }
     }
 
-    if crosswalk.get(old_code) is some(shares) {
-      distribute(edit cells, figure, shares)
-      if shares.is_undecided() { unassigned[old_code] = Cell.of(figure) }
-    } else {
-      unassigned[old_code] = Cell.of(figure)
-    }
+    found = crosswalk.get(old_code)
+    if found is some(shares) { distribute(edit cells, figure, shares) }
+    if found?.basis is none | some(:undecided) { unassigned[old_code] = Cell.of(figure) }
   }
 
   for old_code, shares in crosswalk {
@@ -352,7 +343,7 @@ pub proof fn exact_is_whole(table: OldTable, crosswalk: Crosswalk, new_code: Tex
   if recast(table, crosswalk) returns new_table and is_exact(new_table.cells, new_code) {
     cells = new_table.cells
     prove has_mark(cells, new_code, :reached) and not has_mark(cells, new_code, :gap)
-    prove has_mark(cells, new_code, :part(:linked))
+    prove has_mark(cells, new_code, :part(:one_link))
     prove every old_code, figure in table {
       part_of(figure, crosswalk.get(old_code), new_code)
         == whole_of(figure, crosswalk.get(old_code), new_code)

@@ -63,14 +63,14 @@ test "an undecided code is unassigned, and leaves no count at any of its links" 
   figure = each(Figure.published(1), Figure.unknown(:missing), Figure.unknown(:withheld))
   gap: Gap = if figure == :unknown(:withheld) { :withheld } else { :missing }
   result = recast_undecided(figure)
-  expect result.cells["1"] == Cell { known: 5, basis: :linked, gap }
+  expect result.cells["1"] == Cell { known: 5, basis: :one_link, gap }
   expect result.cells["2"] == Cell { gap }
   expect result.unassigned == Map.of_pairs([("B", Cell.of(figure))])
 }
 
 test "an undecided code's 0 gives each link an exact 0, and is still unassigned" {
   result = recast_undecided(:published(0))
-  expect result.cells["1"] == Cell { known: 5, basis: :linked }
-  expect result.cells["2"] == Cell { known: 0, basis: :linked }
+  expect result.cells["1"] == Cell { known: 5, basis: :undecided }
+  expect result.cells["2"] == Cell { known: 0, basis: :undecided }
   expect result.unassigned == Map.of_pairs([("B", Cell { known: 0 })])
 }

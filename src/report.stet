@@ -126,7 +126,7 @@ fn Report.note_absent_rows(
 ) {
   for old_code, shares in crosswalk {
     if table.has(old_code) { continue }
-    if shares.is_undecided() {
+    if shares.basis is :undecided {
       @absent_undecided_codes.add(old_code)
     } else {
       @absent_rows += 1

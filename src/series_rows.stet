@@ -61,7 +61,7 @@ spec fn shows_amount(row: Row, cell: Cell) -> Bool {
 spec fn shows_new_code_cell(row: Row, new_code: Text, cell: Cell) -> Bool {
   row[new_code_column] == new_code
     and shows_amount(row, cell)
-    and row[basis_column] == (if cell.known is none { "" } else { cell.basis.name })
+    and row[basis_column] == (if cell.known is none { "" } else { cell.basis.label })
     and row[old_code_column] == ""
 }
 
@@ -123,7 +123,7 @@ pub fn table_rows(region: Str, year: Int, table: NewTable) -> List<Row> {
     cell = entry.value
     count = number_or_blank(cell.count())
     partial = number_or_blank(cell.partial())
-    basis = if cell.known is none { "" } else { cell.basis.name }
+    basis = if cell.known is none { "" } else { cell.basis.label }
     rows.push([region, year_cell, entry.key, count, quality(cell), partial, basis, ""])
   }
 

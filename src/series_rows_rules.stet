@@ -54,7 +54,7 @@ pub proof fn splits_are_estimates(
   require crosswalk.get(old_code) is some(shares)
     and shares.reaches(new_code)
     and (shares.flows.size > 1 or shares.basis is :thin)
-    and not shares.is_undecided()
+    and shares.basis is not :undecided
   claim if recast(table, crosswalk) returns new_table
       and table_rows(region, year, new_table) returns rows {
     is_marked(rows, new_code, ["estimated", "missing+estimated", "withheld+estimated"])
@@ -76,7 +76,7 @@ pub proof fn unknowns_are_marked(
   require crosswalk.get(old_code) is some(shares)
     and shares.reaches(new_code)
     and (table.get(old_code) is not some(:published(_))
-      or (shares.is_undecided() and table.get(old_code) != :published(0)))
+      or (shares.basis is :undecided and table.get(old_code) != :published(0)))
   claim if recast(table, crosswalk) returns new_table
       and table_rows(region, year, new_table) returns rows {
     is_marked(rows, new_code, ["missing", "missing+estimated", "withheld", "withheld+estimated"])
@@ -113,7 +113,8 @@ pub proof fn unknowns_are_blank(region: Str, year: Int, table: OldTable, crosswa
       cell.gap is not none or cell.known is not none
     } by {
       prove has_mark(new_table.cells, code, :reached)
-      prove has_mark(new_table.cells, code, :gap) or has_mark(new_table.cells, code, :part(:linked))
+      prove has_mark(new_table.cells, code, :gap)
+        or has_mark(new_table.cells, code, :part(:one_link))
     }
   }
 }

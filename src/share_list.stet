@@ -15,10 +15,10 @@ fn crosswalk_rows(region: Str, crosswalk: Crosswalk) -> List<[Text; 7]> {
   var rows = List<[Text; 7]>()
   for old_code in crosswalk.keys().sorted() {
     shares = crosswalk[old_code]
-    if shares.is_undecided() { continue }
+    if shares.basis is :undecided { continue }
     all_records = shares.flows.sum(flow => flow.records)
     for flow in shares.flows {
-      share: Share = if shares.basis is :linked {
+      share: Share = if shares.basis is :one_link {
         1
       } else {
         Share.from_ratio(flow.records, all_records, :half_up)
@@ -32,7 +32,7 @@ fn crosswalk_rows(region: Str, crosswalk: Crosswalk) -> List<[Text; 7]> {
         "{flow.records}",
         "{all_records}",
         share.text(),
-        shares.basis.name,
+        shares.basis.label,
       ])
     }
   }

@@ -5,13 +5,20 @@ import ./figures { Count }
 // The fewest records of one old code that aren't thin evidence.
 pub type MinRecords = Int where it >= 1
 
-// What an old code's shares rest on, from the firmest to the weakest.
-pub table Basis | is_estimate: Bool {
-  linked        | false  // The official links alone say where the count goes.
-  direct        | false  // There are enough records, and all over the country they go one way.
-  regional      | true   // The code splits, and the region has enough records of its own.
-  national      | true   // The code splits, and the region has too few.
-  thin          | true   // The whole country has too few, so there may be a split that they miss.
+// What an old code's shares rest on, from the firmest to the weakest, and how the output says it.
+pub table Basis | is_estimate: Bool | label: Str {
+  // The code has just one link, which gets the whole count.
+  one_link      | false             | "linked"
+  // It has several links and no records to choose by, so only a 0 can be split.
+  undecided     | false             | "linked"
+  // There are enough records, and all over the country they go one way.
+  direct        | false             | "direct"
+  // The code splits, and the region has enough records of its own.
+  regional      | true              | "regional"
+  // The code splits, and the region has too few.
+  national      | true              | "national"
+  // The whole country has too few, so there may be a split that they miss.
+  thin          | true              | "thin"
 }
 
 // The number of records that went from one old code to each new code.
@@ -24,16 +31,11 @@ pub data Flow { new_code: Text, records: Count }
 // there.
 pub type Shares { pub readonly basis: Basis, pub readonly flows: List<Flow> }
   claim @flows.size > 0
-  claim @flows.sum(flow => flow.records) > 0 or @basis is :linked
+  claim @flows.sum(flow => flow.records) > 0 or @basis is :one_link | :undecided
+  claim if @basis is :one_link { @flows.size == 1 }
+  claim (@basis is :undecided) == (@flows.size > 1 and @flows.sum(flow => flow.records) == 0)
   claim @flows.all_distinct(flow => flow.new_code)
   claim if @flows.size > 1 and @flows.sum(flow => flow.records) > 0 { @basis.is_estimate }
-
-// Whether the old code has several links and no records to choose by, so only a 0 can be split.
-pub fn Shares.is_undecided(self) -> Bool {
-  claim result == (@flows.size > 1 and @flows.sum(flow => flow.records) == 0)
-
-  @basis is :linked and @flows.size > 1
-}
 
 pub spec fn Shares.reaches(self, new_code: Text) -> Bool {
   any flow in @flows { flow.new_code == new_code }
@@ -45,7 +47,8 @@ fn choose_basis(
   min_records: MinRecords,
   links: Set<Text>?,
 ) -> Basis {
-  if links is some(new_codes) and (new_codes.size == 1 or national.is_empty()) { return :linked }
+  if links?.size == 1 { return :one_link }
+  if links is not none and national.is_empty() { return :undecided }
   if national.values().sum() < min_records { return :thin }
   if links is none and national.size == 1 { return :direct }
   if regional.values().sum() >= min_records { :regional } else { :national }
@@ -68,8 +71,8 @@ pub fn Shares.derive(
     result.reaches(new_code) == (links?.has(new_code) else national.has(new_code))
   }
 
-  claim result.is_undecided() == (is_linked and ways > 1)
-  claim (result.basis is :linked) == is_linked
+  claim (result.basis is :one_link) == (is_linked and ways == 1)
+  claim (result.basis is :undecided) == (is_linked and ways > 1)
   claim (result.basis is :thin) == (not is_linked and national.values().sum() < min_records)
   claim (result.basis is :direct)
     == (links is none and ways == 1 and national.values().sum() >= min_records)
@@ -92,7 +95,7 @@ pub fn Shares.derive(
   new_codes = (links?.keys() else national.keys()).sorted()
   prove new_codes.all_distinct(code => code)
   flows = new_codes.map(code => Flow { new_code: code, records: tally.get(code) else 0 })
-  if basis is not :linked and flows.sum(flow => flow.records) == 0 {
+  if basis is not (:one_link | :undecided) and flows.sum(flow => flow.records) == 0 {
     panic("a tally has records, all of them in the national one and along the links")
   }
 
@@ -103,32 +106,37 @@ pub fn Shares.derive(
   Shares { basis, flows }
 }
 
-// Returns a whole part of `count` for each flow, by the largest remainder method.
-pub fn Shares.split(self, count: Count) -> List<Int> {
-  require count == 0 or not @is_undecided()
-  claim result.size == @flows.size and result.sum() == count
-  claim every part in result { part >= 0 }
+// Returns a whole part of `count` for each flow, by the largest remainder method, or none if there
+// are businesses to divide and nothing to go by.
+pub fn Shares.split(self, count: Count) -> List<Int>? {
+  claim (result is none) == (@basis is :undecided and count > 0)
+  claim if result is some(parts) {
+    parts.size == @flows.size and parts.sum() == count and every part in parts { part >= 0 }
+  }
 
   // Each part is less than one away from count * records / all_records.
   spec all_records = @flows.sum(flow => flow.records)
-  claim if all_records > 0 {
+  claim if result is some(parts) and all_records > 0 {
     every at, flow in @flows {
-      (result[at] - 1) * all_records < count * flow.records < (result[at] + 1) * all_records
+      (parts[at] - 1) * all_records < count * flow.records < (parts[at] + 1) * all_records
     }
   }
 
-  // There may be no records, but then there's only one link, or the count is 0.
-  if @basis is :linked { return List.filled(@flows.size, count) }
-
-  decimal.split_by_weights(count, @flows.map(flow => flow.records))
-    else panic("shares rest on at least one record")
+  match @basis {
+    :one_link => [count]
+    :undecided => if count == 0 { List.filled(@flows.size, 0) } else { none }
+    :direct | :regional | :national | :thin => decimal.split_by_weights(
+      count,
+      @flows.map(flow => flow.records),
+    ) else panic("shares rest on at least one record")
+  }
 }
 
 // The part of `count` that goes to one new code.
 pub spec fn Shares.part(self, count: Count, new_code: Text) -> Int {
-  if @is_undecided() { return 0 }
   at = @flows.find_where(flow => flow.new_code == new_code) else return 0
-  @split(count)[at]
+  parts = @split(count) else return 0
+  parts[at]
 }
 
 // A new code's part is less than one away from its own flow's exact share, and it's 0 with no flow.

@@ -47,7 +47,7 @@ fn along(links: [Text], national: [(Text, Count)], regional: [(Text, Count)] = [
 
 test "one link gets the whole count, however few records it has" (count: Count) {
   for shares in [along(["a"], []), along(["a"], [("a", 1)]), along(["a"], [("a", 10)])] {
-    expect shares.basis == :linked and not shares.is_undecided()
+    expect shares.basis == :one_link
     expect shares.split(count) == [count]
   }
 }
@@ -65,6 +65,6 @@ test "a link with no records never wins a tie" {
 
 test "several links with no records are undecided, and only a 0 can be split" {
   shares = along(["a", "b"], [])
-  expect shares.is_undecided() and shares.basis == :linked
-  expect shares.split(0) == [0, 0]
+  expect shares.basis == :undecided
+  expect shares.split(0) == [0, 0] and shares.split(1) is none
 }
