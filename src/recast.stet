@@ -9,10 +9,11 @@ pub type OldTable = Map<Text, Figure>
 // What a new code has received from its old codes, or what's left unassigned of an old code.
 pub type Cell {
   pub readonly known: Count? = none,  // The sum of the parts from published counts, if it has any.
-  pub readonly basis: Basis = :one_link,  // The weakest basis of those parts.
+  // The weakest basis of those parts. Unassigned ones have none.
+  pub readonly basis: Basis? = none,
   pub readonly gap: Gap? = none,  // Set if nobody knows its part of one of its old codes.
 }
-  claim @known is not none or @basis is :one_link
+  claim @known is not none or @basis is none
 
 pub data NewTable {
   cells: Map<Text, Cell>,       // By new code.
@@ -44,9 +45,17 @@ pub fn Cell.partial(self) -> Count? {
   if @gap is none { none } else { @known }
 }
 
-fn Cell.add_part(edit self, part: Count, basis: Basis) {
+pub fn Cell.is_estimate(self) -> Bool {
+  claim result == (@basis is some(basis) and basis.is_estimate)
+
+  @basis?.is_estimate else false
+}
+
+fn Cell.add_part(edit self, part: Count, basis: Basis?) {
   @known = (@known else 0) + part
-  if Int(basis) > Int(@basis) { @basis = basis }
+  added = basis else return
+  if @basis is some(weakest) and Int(weakest) >= Int(added) { return }
+  @basis = added
 }
 
 // A cell that has both kinds of gap is marked as withheld.
@@ -110,9 +119,10 @@ pub spec fn figure_of(table: OldTable, old_code: Text) -> Figure {
 
 // What an old figure can leave on the new codes that it flows to.
 pub spec type Mark =
-  | reached      // anything at all
-  | part(Basis)  // a part of a published count, on evidence that's at least this weak
-  | gap          // a figure that's missing or withheld, or businesses that nobody can divide
+  | reached       // anything at all
+  | part          // a part of a published count
+  | basis(Basis)  // such a part, on evidence that's at least this weak
+  | gap           // a figure that's missing or withheld, or businesses that nobody can divide
   | withheld
 
 spec fn has_parts(figure: Figure, shares: Shares) -> Bool {
@@ -122,7 +132,8 @@ spec fn has_parts(figure: Figure, shares: Shares) -> Bool {
 pub spec fn leaves_mark(figure: Figure, shares: Shares, mark: Mark) -> Bool {
   match mark {
     :reached => true
-    :part(basis) => has_parts(figure, shares) and Int(shares.basis) >= Int(basis)
+    :part => has_parts(figure, shares)
+    :basis(basis) => has_parts(figure, shares) and Int(shares.basis) >= Int(basis)
     :gap => not has_parts(figure, shares)
     :withheld => figure is :unknown(:withheld)
   }
@@ -132,14 +143,15 @@ pub spec fn has_mark(cells: Map<Text, Cell>, new_code: Text, mark: Mark) -> Bool
   cell = cells.get(new_code) else return false
   match mark {
     :reached => true
-    :part(basis) => cell.known is not none and Int(cell.basis) >= Int(basis)
+    :part => cell.known is not none
+    :basis(basis) => cell.basis is some(weakest) and Int(weakest) >= Int(basis)
     :gap => cell.gap is not none
     :withheld => cell.gap == :withheld
   }
 }
 
 spec fn is_estimated(cells: Map<Text, Cell>, new_code: Text) -> Bool {
-  cells.get(new_code) is some(cell) and cell.basis.is_estimate
+  cells.get(new_code) is some(cell) and cell.is_estimate()
 }
 
 spec fn has_gap(cells: Map<Text, Cell>, new_code: Text) -> Bool {
@@ -147,7 +159,7 @@ spec fn has_gap(cells: Map<Text, Cell>, new_code: Text) -> Bool {
 }
 
 spec fn is_exact(cells: Map<Text, Cell>, new_code: Text) -> Bool {
-  cells.get(new_code) is some(cell) and cell.gap is none and not cell.basis.is_estimate
+  cells.get(new_code) is some(cell) and cell.gap is none and not cell.is_estimate()
 }
 
 pub spec fn known_at(cells: Map<Text, Cell>, new_code: Text) -> Int {
@@ -325,8 +337,8 @@ pub fn recast(table: OldTable, crosswalk: Crosswalk) -> NewTable {
       shares.reaches(flow.new_code)
         and (not leaves_mark(figure_of(table, old_code), shares, :gap)
           or has_mark(cells, flow.new_code, :gap))
-        and (not leaves_mark(figure_of(table, old_code), shares, :part(:regional))
-          or has_mark(cells, flow.new_code, :part(:regional)))
+        and (not leaves_mark(figure_of(table, old_code), shares, :basis(:regional))
+          or has_mark(cells, flow.new_code, :basis(:regional)))
     }
   }
 
@@ -343,7 +355,7 @@ pub proof fn exact_is_whole(table: OldTable, crosswalk: Crosswalk, new_code: Tex
   if recast(table, crosswalk) returns new_table and is_exact(new_table.cells, new_code) {
     cells = new_table.cells
     prove has_mark(cells, new_code, :reached) and not has_mark(cells, new_code, :gap)
-    prove has_mark(cells, new_code, :part(:one_link))
+    prove has_mark(cells, new_code, :part)
     prove every old_code, figure in table {
       part_of(figure, crosswalk.get(old_code), new_code)
         == whole_of(figure, crosswalk.get(old_code), new_code)

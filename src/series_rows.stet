@@ -25,13 +25,13 @@ type Row = [Text; 8]
 
 // A partial count that relies on a split needs both marks.
 fn quality(cell: Cell) -> Text {
-  claim (result == "exact") == (cell.gap is none and not cell.basis.is_estimate)
-  claim cell.basis.is_estimate
+  claim (result == "exact") == (cell.gap is none and not cell.is_estimate())
+  claim cell.is_estimate()
     == (result == "estimated" or result == "missing+estimated" or result == "withheld+estimated")
   claim (cell.gap == :missing) == (result == "missing" or result == "missing+estimated")
   claim (cell.gap == :withheld) == (result == "withheld" or result == "withheld+estimated")
 
-  match (cell.gap, cell.basis.is_estimate) {
+  match (cell.gap, cell.is_estimate()) {
     (none, false) => "exact"
     (none, true) => "estimated"
     (some(:missing), false) => "missing"
@@ -61,7 +61,7 @@ spec fn shows_amount(row: Row, cell: Cell) -> Bool {
 spec fn shows_new_code_cell(row: Row, new_code: Text, cell: Cell) -> Bool {
   row[new_code_column] == new_code
     and shows_amount(row, cell)
-    and row[basis_column] == (if cell.known is none { "" } else { cell.basis.label })
+    and row[basis_column] == (if cell.basis is some(basis) { basis.label } else { "" })
     and row[old_code_column] == ""
 }
 
@@ -123,7 +123,7 @@ pub fn table_rows(region: Str, year: Int, table: NewTable) -> List<Row> {
     cell = entry.value
     count = number_or_blank(cell.count())
     partial = number_or_blank(cell.partial())
-    basis = if cell.known is none { "" } else { cell.basis.label }
+    basis = cell.basis?.label else ""
     rows.push([region, year_cell, entry.key, count, quality(cell), partial, basis, ""])
   }
 

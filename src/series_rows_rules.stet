@@ -113,8 +113,7 @@ pub proof fn unknowns_are_blank(region: Str, year: Int, table: OldTable, crosswa
       cell.gap is not none or cell.known is not none
     } by {
       prove has_mark(new_table.cells, code, :reached)
-      prove has_mark(new_table.cells, code, :gap)
-        or has_mark(new_table.cells, code, :part(:one_link))
+      prove has_mark(new_table.cells, code, :gap) or has_mark(new_table.cells, code, :part)
     }
   }
 }
