@@ -2,8 +2,9 @@
 // the claims here are defined in country_rules.stet.
 part country_rules
 
-import ./evidence { Evidence, is_total }
+import ./evidence { Evidence }
 import ./inputs { Inputs }
+import ./names { is_total }
 import ./old_tables { OldTables, YearTable }
 import ./recast { Cell, Mark, NewTable, has_mark, known_at, known_sum, published_sum, recast }
 

@@ -1,29 +1,11 @@
 // Reads the year of records that were coded both ways.
-import ./evidence { Evidence, Links, TooManyRecords, is_total, is_unknown_code }
-import ./sheet { Column, Sheet }
+import ./evidence { Evidence, TooManyRecords }
+import ./links { Links }
+import ./names { read_code, read_name }
+import ./sheet { Sheet }
 
 // `unread_columns` has the headings that the report has to name.
 pub data DualFile { evidence: Evidence, unread_columns: List<Text> }
-
-// Reads a region or a code. A row of totals would count its businesses a second time.
-fn read_name(rows: Sheet, column: Column) -> Str {
-  from rows
-
-  name = rows.name(column)
-  if is_total(name) { fail rows.bad_cell(column, "marks a row of totals") }
-  name
-}
-
-pub fn read_code(rows: Sheet, column: Column) -> Str {
-  from rows
-
-  code = read_name(rows, column)
-  if is_unknown_code(code) {
-    fail rows.bad_cell(column, "stands for a code that isn't known")
-  }
-
-  code
-}
 
 // A row is one business, unless there's a count column. A count that's missing or withheld is a
 // mistake here, since the shares would treat it as zero.

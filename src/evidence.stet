@@ -1,6 +1,8 @@
 // The records that were coded both ways, counted for each region and for the whole country. If
 // there's a table of links, those that don't follow it are set aside, and the rest are kept.
 import ./figures { Count }
+import ./links { Links, allows }
+import ./names { are_real_names, is_real_code }
 import ./shares { Basis, MinRecords, Shares, Tally }
 
 // One region's shares for each old code that has links, or without a table of those, any records.
@@ -11,48 +13,6 @@ pub type Tallies = Map<Text, Tally>
 
 // A row of the dual-coded records, which stands for `count` businesses.
 pub data Record { region: Text, old_code: Text, new_code: Text, count: Count }
-
-// Old tables also have x and c as marks, but here those are codes, since sections are lettered.
-const unknown_code_words: List<Text> = ["na", "missing", "withheld", "..", "...", ":", "*"]
-
-pub fn is_unknown_code(name: Str) -> Bool {
-  unknown_code_words.any(word => name.equals_no_case_ascii(word))
-}
-
-pub fn is_total(name: Str) -> Bool { name.equals_no_case_ascii("total") }
-
-// The official table of the new codes that each old code may go to.
-pub type Links { by_old_code: Map<Text, Set<Text>> = Map() }
-  claim every old_code, new_codes in @by_old_code {
-    is_real_code(old_code)
-      and new_codes.size > 0
-      and every new_code in new_codes { is_real_code(new_code) }
-  }
-
-pub fn Links.new() -> Links {
-  claim every from: Text {
-    every to: Text { not result.has(from, to) }
-  }
-
-  Links {}
-}
-
-pub fn Links.has(self, old_code: Str, new_code: Str) -> Bool {
-  @by_old_code.get(old_code) is some(new_codes) and new_codes.has(new_code)
-}
-
-pub fn Links.has_old_code(self, old_code: Str) -> Bool { @by_old_code.has(old_code) }
-
-pub fn Links.add(edit self, old_code: Str, new_code: Str) {
-  proved require is_real_code(old_code) and is_real_code(new_code)
-  claim every from: Text {
-    every to: Text {
-      @has(from, to) == ((old self).has(from, to) or (from == old_code and to == new_code))
-    }
-  }
-
-  @by_old_code.get_or_insert(old_code, Set()).add(new_code)
-}
 
 pub type Evidence {
   pub readonly links: Links?,
@@ -82,19 +42,7 @@ pub type Evidence {
   }
   claim are_tallies_of(@set_aside, @set_aside_records, none)
 
-// With no table of links, any pair of codes is allowed.
-pub spec fn allows(links: Links?, old_code: Text, new_code: Text) -> Bool {
-  links?.has(old_code, new_code) else true
-}
-
 spec fn businesses_in(records: [Record]) -> Int { records.sum(record => record.count) }
-
-// Whether a record's names can be those of a business.
-spec fn are_real_names(region: Text, old_code: Text, new_code: Text) -> Bool {
-  not is_total(region) and is_real_code(old_code) and is_real_code(new_code)
-}
-
-spec fn is_real_code(name: Text) -> Bool { not is_unknown_code(name) and not is_total(name) }
 
 // The businesses with an old code, in one region or else in the whole country.
 pub spec fn coded_as(records: [Record], region: Text?, old_code: Text) -> Int {

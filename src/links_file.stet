@@ -1,6 +1,6 @@
 // Reads the official table of links, which has a row for each new code that an old one may go to.
-import ./dual_file { read_code }
-import ./evidence { Links }
+import ./links { Links }
+import ./names { read_code }
 import ./sheet { Sheet }
 
 pub fn read_links(text: Str) -> Links {

@@ -6,8 +6,9 @@ import system
 import unicode
 import ./country { Country }
 import ./dual_file { read_dual_file }
-import ./evidence { Evidence, Links }
+import ./evidence { Evidence }
 import ./inputs { Inputs }
+import ./links { Links }
 import ./links_file { read_links }
 import ./old_tables { OldTables, is_old_header }
 import ./report { Report }

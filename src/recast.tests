@@ -1,4 +1,5 @@
-import ./evidence { Evidence, Links }
+import ./evidence { Evidence }
+import ./links { Links }
 
 // Old code A goes to new code 1, B splits 3:1 between 1 and 2, and C goes to 3.
 fn recast_sample(figures: [(Text, Figure)]) -> NewTable {

@@ -1,5 +1,5 @@
 // Small generated inputs, for the tests that compare the program with plain models.
-import ./evidence { Links }
+import ./links { Links }
 import ./links_file { read_links }
 
 // There are few of each, so that rows often overlap. They're in the order of the output.

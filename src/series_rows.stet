@@ -1,8 +1,9 @@
 // The rows of the series for one region and year, and the rules that they keep.
 part series_rows_rules
 
-import ./evidence { Crosswalk, Evidence, allows }
+import ./evidence { Crosswalk, Evidence }
 import ./figures { Count, Figure }
+import ./links { allows }
 import ./recast {
   Cell, NewTable, OldTable, has_mark, is_assigned, known_sum, parts_are_within_wholes, wholes_sum,
   published, published_sum, recast,
