@@ -11,9 +11,7 @@ pub data DualFile { evidence: Evidence, unread_columns: List<Text> }
 // mistake here, since the shares would treat it as zero.
 pub fn read_dual_file(text: Str, take links: Links? = none) -> DualFile {
   var rows = Sheet.open(text)
-  region = rows.column("region")
-  old_code = rows.column("old_code")
-  new_code = rows.column("new_code")
+  [region, old_code, new_code] = rows.columns(["region", "old_code", "new_code"])
   count = rows.optional_column("count")
   year = rows.optional_column("year")
 

@@ -5,8 +5,7 @@ import ./sheet { Sheet }
 
 pub fn read_links(text: Str) -> Links {
   var rows = Sheet.open(text)
-  old_code = rows.column("old_code")
-  new_code = rows.column("new_code")
+  [old_code, new_code] = rows.columns(["old_code", "new_code"])
 
   var links = Links.new()
   while rows.next() {

@@ -29,17 +29,14 @@ pub fn OldTables.figures_of(self, region: Str, year: Int) -> read OldTable? {
   @by_region.get(region)?.get(year)?.figures
 }
 
-pub fn is_old_header(headings: [Text]) -> Bool {
-  has_columns(headings, ["region", "year", "old_code", "count"])
-}
+const column_names: [Text; 4] = ["region", "year", "old_code", "count"]
+
+pub fn is_old_header(headings: [Text]) -> Bool { has_columns(headings, column_names) }
 
 // Returns the headings of the columns that weren't read, which the report has to name.
 pub fn OldTables.add_file(edit self, text: Str) -> List<Text> {
   var rows = Sheet.open(text)
-  region_column = rows.column("region")
-  year_column = rows.column("year")
-  code_column = rows.column("old_code")
-  count_column = rows.column("count")
+  [region_column, year_column, code_column, count_column] = rows.columns(column_names)
 
   // A series has its marks there. Any other column may hold some, but the file can't show that.
   if rows.optional_column("quality") is not none {

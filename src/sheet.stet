@@ -1,4 +1,5 @@
 // Reads a CSV file whose first row names its columns, and says where any mistake is.
+import arrays
 import csv
 import unicode
 
@@ -50,6 +51,11 @@ pub fn Sheet.optional_column(self, name: Str) -> Column? {
 
 pub fn Sheet.column(self, name: Str) -> Column {
   @optional_column(name) else fail @mistake("there's no column called \"{name}\"")
+}
+
+// The columns with these names, in the same order.
+pub fn Sheet.columns<n>(self, names: [Text; n]) -> [Column; n] {
+  arrays.map(names, name => @column(name))
 }
 
 // The headings of all but these columns, in the file's order.

@@ -1,14 +1,16 @@
-// Tries both kinds of input file, with headers as other programs might write them.
+// Tries each of the three kinds of input file, with headers as other programs might write them.
 import random
 import ./dual_file { read_dual_file }
+import ./links_file { read_links }
 import ./old_tables { OldTables }
 
-type Kind = dual | old_table
+type Kind = dual | links | old_table
 type Spelling = plain | capitals | padded | quoted
 
 fn columns_of(kind: Kind) -> List<Text> {
   match kind {
     :dual => ["region", "old_code", "new_code"]
+    :links => ["old_code", "new_code"]
     :old_table => ["region", "year", "old_code", "count"]
   }
 }
@@ -40,6 +42,7 @@ fn mistake_in(kind: Kind, text: Str) -> Mistake? {
   {
     match kind {
       :dual => { _ = read_dual_file(text) }
+      :links => { _ = read_links(text) }
       :old_table => { _ = tables.add_file(text) }
     }
   } catch mistake {
@@ -74,7 +77,7 @@ test "a column that's read can't be there twice" (kind: Kind, spelling: Spelling
   columns: List<Text> = ["region", "year", "old_code", "new_code", "count"]
   for repeated in columns {
     text = file_of(shuffled(columns + [repeated], seed), spelling, "1")
-    is_read = kind == :dual or repeated != "new_code"
+    is_read = kind == :dual or columns_of(kind).has(repeated)
     expect mistake_in(kind, text)?.line == if is_read { some(1) } else { none }
   }
 }
