@@ -34,10 +34,8 @@ data Options {
 }
 
 data SeriesOptions {
-  country: CountryName?,  // end with the sum of all the regions, under this name
+  country: Text?,  // end with the sum of all the regions, under this name
 }
-
-type CountryName = Text where not unicode.trim(it).is_empty(), "can't be blank"
 
 Command is cli.Cli
 SeriesOptions is cli.Cli { country as "--country NAME" }
@@ -105,9 +103,13 @@ fn load_tables(files: [cli.File], edit report: Report) -> OldTables {
   tables
 }
 
-// If the name is forgotten, the first old table takes its place.
-fn country_name(given: CountryName?) -> Text? {
+fn country_name(given: Text?) -> Text? {
   name = unicode.trim(try given)
+  if name.is_empty() {
+    fail Failure.cannot_start("--country: can't be blank (see --help)")
+  }
+
+  // If the name is forgotten, the first old table takes its place.
   if name.lower_ascii().ends_with(".csv") {
     fail Failure.cannot_start("--country needs a name, but {name} looks like a file")
   }
@@ -170,7 +172,17 @@ fn refuse_to_overwrite(inputs: [cli.File], out: cli.File?) {
   }
 }
 
-fn print_report(report: Report, evidence: Evidence) {
+// Saves or prints the output, which `write` makes, and then prints the report.
+fn write_and_report(
+  options: Options,
+  evidence: Evidence,
+  edit report: Report,
+  write: fn(edit Report, fn([u8]) fails io.Error) fails io.Error,
+) {
+  io.save_or_print(options.out?.path(), add => write(edit report, add)) catch e {
+    fail Failure.cannot_write("{e}")
+  }
+
   for line in report.lines(evidence) { Log.line("recast: {system.unquoted_line(line)}") }
 }
 
@@ -185,14 +197,12 @@ fn run_series(table_files: [cli.File], options: Options, name: Text?) {
   tables = load_tables(table_files, edit report)
   country = start_country(name, tables, evidence)
   inputs = Inputs { tables, evidence, min_records: options.min_records }
-  io.save_or_print(
-    options.out?.path(),
-    add => write_series(inputs, country, edit report, add),
-  ) catch e {
-    fail Failure.cannot_write("{e}")
-  }
-
-  print_report(report, inputs.evidence)
+  write_and_report(
+    options,
+    inputs.evidence,
+    edit report,
+    (edit notes, add) => write_series(inputs, country, edit notes, add),
+  )
 }
 
 fn run_shares(options: Options) {
@@ -201,14 +211,12 @@ fn run_shares(options: Options) {
   refuse_to_overwrite(options.inputs(), options.out)
   var report = Report.new()
   evidence = load_evidence(options, edit report)
-  io.save_or_print(
-    options.out?.path(),
-    add => write_shares(evidence, options.min_records, add),
-  ) catch e {
-    fail Failure.cannot_write("{e}")
-  }
-
-  print_report(report, evidence)
+  write_and_report(
+    options,
+    evidence,
+    edit report,
+    (edit _, add) => write_shares(evidence, options.min_records, add),
+  )
 }
 
 fn report_error(exit_code: u8, message: Str) -> u8 {
