@@ -236,11 +236,6 @@ pub proof fn one_more_year(
   require amount_in(table, :all_rows) == published_in_regions(inputs.tables, [region], years[at])
 
   claim have_gained_years(start, after, inputs, region, years[..at + 1])
-
-  prove identical(before.get(years[at]), start.get(years[at]))
-  prove every year: Int {
-    years[..at + 1].has(year) == (years[..at].has(year) or year == years[at])
-  }
 }
 
 pub proof fn one_more_region(before: Sums, after: Sums, inputs: Inputs, regions: [Text], at: Size) {
