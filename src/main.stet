@@ -41,7 +41,7 @@ Command is cli.Cli
 SeriesOptions is cli.Cli { country as "--country NAME" }
 Options is cli.Cli { dual as "-d --dual", out as "-o --out" }
 
-fn Options.inputs(self) -> List<cli.File> {
+fn Options.input_files(self) -> List<cli.File> {
   if @links is some(links) { [@dual, links] } else { [@dual] }
 }
 
@@ -191,7 +191,7 @@ fn run_series(table_files: [cli.File], options: Options, name: Text?) {
     are_spared(options, out) and every file in table_files { is_spared(file, out) }
   }
 
-  refuse_to_overwrite(table_files + options.inputs(), options.out)
+  refuse_to_overwrite(table_files + options.input_files(), options.out)
   var report = Report.new()
   evidence = load_evidence(options, edit report)
   tables = load_tables(table_files, edit report)
@@ -208,7 +208,7 @@ fn run_series(table_files: [cli.File], options: Options, name: Text?) {
 fn run_shares(options: Options) {
   claim before io.save_or_print(out, _) { are_spared(options, out) }
 
-  refuse_to_overwrite(options.inputs(), options.out)
+  refuse_to_overwrite(options.input_files(), options.out)
   var report = Report.new()
   evidence = load_evidence(options, edit report)
   write_and_report(

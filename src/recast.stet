@@ -9,9 +9,8 @@ pub type OldTable = Map<Text, Figure>
 // What a new code has received from its old codes, or what's left unassigned of an old code.
 pub type Cell {
   pub readonly known: Count? = none,  // The sum of the parts from published counts, if it has any.
-  // The weakest basis of those parts. Unassigned ones have none.
-  pub readonly basis: Basis? = none,
-  pub readonly gap: Gap? = none,  // Set if nobody knows its part of one of its old codes.
+  pub readonly basis: Basis? = none,  // The weakest basis of those parts, unless it's unassigned.
+  pub readonly gap: Gap? = none,      // Set if nobody knows its part of one of its old codes.
 }
   claim @known is not none or @basis is none
 

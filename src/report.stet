@@ -7,11 +7,11 @@ import ./evidence { Crosswalk, Evidence }
 import ./figures { Figure }
 import ./recast { Cell, OldTable }
 
-// The inputs whose unread columns are reported, in the order of their lines. The old tables can be
+// The files whose unread columns are reported, in the order of their lines. The old tables can be
 // many files with the same header, so their names are listed just once.
-pub table Input | lists_repeats: Bool | warning: Str {
-  dual_records  | true                | "the dual-coded records have no count column, so each row is one business"
-  old_tables    | false               | "marks in the old tables are read only from count"
+pub table FileKind | lists_repeats: Bool | warning: Str {
+  dual_records     | true                | "the dual-coded records have no count column, so each row is one business"
+  old_tables       | false               | "marks in the old tables are read only from count"
 }
 
 // One old code's unassigned figures, over all regions and years.
@@ -22,7 +22,7 @@ type Unassigned {
 }
 
 pub type Report {
-  unread_columns: Map<Input, List<Text>> = Map(),
+  unread_columns: Map<FileKind, List<Text>> = Map(),
   tables: Int = 0,
   unassigned: Map<Text, Unassigned> = Map(),
   absent_undecided_codes: Set<Text> = Set(),  // Those that some table has no row for.
@@ -68,8 +68,8 @@ pub fn Report.new() -> Report {
   Report {}
 }
 
-pub fn Report.note_unread_columns(edit self, input: Input, take headings: List<Text>) {
-  @unread_columns.get_or_insert(input, []).append(headings)
+pub fn Report.note_unread_columns(edit self, kind: FileKind, take headings: List<Text>) {
+  @unread_columns.get_or_insert(kind, []).append(headings)
 }
 
 pub fn Report.note_region_without_records(edit self, region: Str) {
@@ -139,12 +139,12 @@ pub fn Report.note_lacking_tables(edit self, take lacking_tables: LackingTables?
   @lacking_tables = lacking_tables
 }
 
-fn Report.unread_line(self, input: Input) -> Text? {
-  headings = try @unread_columns.get(input)
+fn Report.unread_line(self, kind: FileKind) -> Text? {
+  headings = try @unread_columns.get(kind)
   if headings.is_empty() { return none }
-  listed = if input.lists_repeats { headings } else { Set.of(headings).keys() }
+  listed = if kind.lists_repeats { headings } else { Set.of(headings).keys() }
   names = listed.map(heading => if heading.is_empty() { "(no name)" } else { heading })
-  "{input.warning}. Not read: {names.join(", ")}"
+  "{kind.warning}. Not read: {names.join(", ")}"
 }
 
 fn set_aside_line(old_code: Str, evidence: Evidence) -> Text {
@@ -234,7 +234,7 @@ pub fn Report.lines(self, evidence: Evidence) -> List<Text> {
     result.has(unassigned_line(old_code, total, evidence))
   }
 
-  var lines = Input.all.filter_map(input => @unread_line(input))
+  var lines = FileKind.all.filter_map(kind => @unread_line(kind))
   lines.append(evidence.set_aside.keys().sorted().map(code => set_aside_line(code, evidence)))
   lines.append(@unassigned_lines(evidence))
   lines.append(@regions_without_records.map(region => region_line(region)))

@@ -8,7 +8,7 @@ import ./recast {
   Cell, NewTable, OldTable, has_mark, is_assigned, known_sum, parts_are_within_wholes, wholes_sum,
   published, published_sum, recast,
 }
-import ./shares { MinRecords }
+import ./shares { Basis, MinRecords }
 
 pub const header = "region,year,new_code,count,quality,partial_count,basis,unassigned_old_code\n"
 
@@ -59,10 +59,18 @@ spec fn shows_amount(row: Row, cell: Cell) -> Bool {
     and shows_number(row[partial_column], cell.partial())
 }
 
+spec fn basis_word(basis: Basis?) -> Text {
+  match basis {
+    none => ""
+    some(:one_link | :undecided) => "linked"
+    some(other) => other.name
+  }
+}
+
 spec fn shows_new_code_cell(row: Row, new_code: Text, cell: Cell) -> Bool {
   row[new_code_column] == new_code
     and shows_amount(row, cell)
-    and row[basis_column] == (if cell.basis is some(basis) { basis.label } else { "" })
+    and row[basis_column] == basis_word(cell.basis)
     and row[old_code_column] == ""
 }
 
