@@ -1,54 +1,105 @@
 # recast
 
-Recasts historical business counts into a revised industry classification. It derives shares from a
-year of records that were coded both ways, splits whole counts by them, marks the estimates, and
-reports what it couldn't assign.
+When a statistics office revises its industry codes, its old tables of business counts can no longer
+be compared with new ones. `recast` is a command that converts the old tables into the new codes, and
+marks which of the resulting figures are estimates.
 
-Build it with `stet build`, which writes tmp/main. Then:
+It learns how to do that from one year in which businesses were given both an old code and a new one.
+These are the *dual-coded records*. If three quarters of the records with some old code have a
+certain new code, then that new code's *share* is three quarters, and it gets that much of the old
+code's count in each old table. Counts stay whole numbers, and no business is lost. A count whose
+code has no records is left *unassigned*, and is reported.
 
-    $ tmp/main series --dual example/dual.csv example/old.csv
-    region,year,new_code,count,quality,partial_count,basis,unassigned_old_code
-    North,1990,10.7,20,exact,,direct,
-    North,1990,47.9,13,estimated,,regional,
-    North,1990,95.2,2,estimated,,regional,
-    North,1990,,4,exact,,unassigned,99.0
-    South,1990,10.7,,missing,,,
-    South,1990,47.9,,withheld+estimated,6,national,
-    South,1990,95.2,4,estimated,,national,
-    recast: old code 99.0 has no dual-coded records. Unassigned: 4 in 1 table
-    recast: old code 99.0 has no row in 1 table, where it counts as missing
+## An example
+The dual-coded records are in example/dual.csv. Its first row says that 12 businesses in North have
+the old code 15.8 and the new code 10.7.
 
-The last two lines are the report, which goes to standard error. To review the shares themselves:
+```
+region,old_code,new_code,count
+North,15.8,10.7,12
+North,52.7,47.9,9
+North,52.7,95.2,3
+South,52.7,47.9,1
+South,52.7,95.2,3
+South,52.6,47.9,10
+```
 
-    $ tmp/main shares --dual example/dual.csv
+The old tables are in example/old.csv. Here `..` means that a figure is missing, and `x` means that
+it was withheld from publication.
 
-It rounds each exact share to four places, with halves going up.
+```
+region,year,old_code,count
+North,1990,15.8,20
+North,1990,52.6,5
+North,1990,52.7,10
+North,1990,99.0,4
+South,1990,15.8,..
+South,1990,52.6,x
+South,1990,52.7,10
+```
 
-If the revision has an official table of where each old code may go, give it to either command, so
-that a miscoded record can't make a code a split (see [With links](#with-links)):
+Run these two commands in the project's top folder. The first builds the program as tmp/main.
 
-    $ tmp/main series --dual example/dual.csv --links example/links.csv example/old.csv
+```
+stet build
+tmp/main series --dual example/dual.csv example/old.csv
+```
 
-To end the series with the sum of all the regions, name the country (see
-[The whole country](#the-whole-country)):
+The program prints the recast *series*:
 
-    $ tmp/main series --dual example/dual.csv --country Country example/old.csv
+```
+region,year,new_code,count,quality,partial_count,basis,unassigned_old_code
+North,1990,10.7,20,exact,,direct,
+North,1990,47.9,13,estimated,,regional,
+North,1990,95.2,2,estimated,,regional,
+North,1990,,4,exact,,unassigned,99.0
+South,1990,10.7,,missing,,,
+South,1990,47.9,,withheld+estimated,6,national,
+South,1990,95.2,4,estimated,,national,
+```
 
-Both commands take `--out FILE`, and `--min-records N` (10 by default): fewer than N records of an
-old code are thin evidence. The exit code is 0 if the output was written, even with amounts
-unassigned, 1 for a mistake in a file, 2 for a wrong command line or a file that can't be opened,
-and 3 if the output couldn't be written.
+- **South's 95.2 is an estimate.** It's a part of South's 10 businesses with the old code 52.7. South
+  has only 4 records of that code, which is too few, so the whole country's 16 are used. Of those, 6
+  went to 95.2, and 6/16 of 10 is rounded to 4.
+- **South's 47.9 is blank.** It gets the other 6 of those businesses, and also all of 52.6, whose
+  figure was withheld. So nobody knows its count, and the 6 that are known go in `partial_count`.
+
+Then it prints a *report* to standard error, which says what needs a closer look:
+
+```
+recast: old code 99.0 has no dual-coded records. Unassigned: 4 in 1 table
+recast: old code 99.0 has no row in 1 table, where it counts as missing
+```
+
+## Commands and options
+`series` recasts the old tables, which can be in any number of files. `shares` lists the shares for
+review, each rounded to four places with halves going up:
+
+    tmp/main shares --dual example/dual.csv
+
+| Option | What it does |
+|-|-|
+| `--dual FILE` | It names the dual-coded records, and is required. |
+| `--min-records N` | It makes fewer than N records of an old code too few, or *thin* evidence. N is 10 by default. |
+| `--links FILE` | It names an official table of where each old code may go, such as example/links.csv, so that a miscoded record can't make a code split. See [With links](#with-links). |
+| `--country NAME` | It ends the series with the sum of all the regions. See [The whole country](#the-whole-country). |
+| `--out FILE` | It saves the output in place of printing it. |
+
+The exit code is 0 if the output was written, even with amounts unassigned, 1 for a mistake in a file,
+2 for a wrong command line or a file that can't be opened, and 3 if the output couldn't be written.
 
 `--out` is refused, with exit code 2, if it names an input, or a readable file whose header has an old
-table's four columns. So `--out old*.csv`, with the output's name forgotten, harms nothing.
+table's four columns. So `--out old*.csv`, with the output's name forgotten, harms nothing. Another
+program could still move a file between that check and the save. Standard output isn't checked, so
+don't redirect it to an input or an old table.
 
 ## Input
 Files are CSV in UTF-8, with a header row. Columns can be in any order, and others aren't read.
 
-- **Old tables,** in any number of files, have `region,year,old_code,count`. A count is a whole
-  number, or is missing (blank, `..`, `...`, `:`, `NA`, `missing`) or withheld (`x`, `c`, `*`,
-  `withheld`). A code that has no row in a region's year is missing too. Leave out rows of totals,
-  which would be taken for a code.
+- **Old tables** have `region,year,old_code,count`. A count is a whole number, or is missing (blank,
+  `..`, `...`, `:`, `NA`, `missing`) or withheld (`x`, `c`, `*`, `withheld`). A code that has no row in
+  a region's year is missing too, so write in any zeros. Leave out rows of totals, which would be taken
+  for a code or a region.
   - Marks are read only from `count`. A column called `quality` is a mistake, so a series can't be
     recast a second time with its marks lost.
   - Any other columns are listed in one line of the report, each name once. It comes first, or just
@@ -86,6 +137,9 @@ These slips in the files aren't refused, and can give a wrong figure that's mark
 - **Ditto marks** (`"`) are quotes in CSV. Two of them make one cell of all that's between, so in a
   column that isn't read, they swallow rows.
 
+The inputs are held in memory. 10 million old figures and 3 million records took 9 seconds and 1 GB.
+With links, they took no more, and the country added about a second.
+
 ## Output
 Each region and year has a row for each new code, and then one for each old code in its table that
 couldn't be assigned. Its `count` and `partial_count` columns add up to the published old counts.
@@ -94,7 +148,7 @@ couldn't be assigned. Its `count` and `partial_count` columns add up to the publ
 |-|-|
 | `exact` | It's the sum of whole old counts. Nobody knows whether an unassigned amount belongs in it too. |
 | `estimated` | Some of it comes from a split, or from thin evidence. |
-| `missing`, `withheld` | An old figure that flows here isn't known, or can't be divided among its links, so `count` is blank. What the others gave is in `partial_count`, with `+estimated` if that's an estimate. |
+| `missing`, `withheld` | An old figure that flows here isn't known, or can't be divided among its links, so `count` is blank. What the others gave is in `partial_count`, with `+estimated` if that's an estimate. It's `withheld` if any such figure is. |
 
 `basis` is the weakest evidence behind the row's number:
 
@@ -109,8 +163,8 @@ couldn't be assigned. Its `count` and `partial_count` columns add up to the publ
 
 ## With links
 A record whose pair of codes isn't a link is *set aside*. It's still checked for mistakes, but counts
-toward no share and no `--min-records`. The rest are *kept*. Each table has a row for each new code
-in the links, and for no other.
+toward no share and no `--min-records`. The rest are *kept*, as all records are without links. Each
+table has a row for each new code in the links, and for no other.
 
 | An old code with | Its count |
 |-|-|
@@ -134,7 +188,8 @@ link that's been left out:
 With `series --country NAME`, the last region is followed by a table for each year of the old tables,
 with NAME as its region. It has a row for each new code, and for each old code that has an unassigned
 row that year. Each row is the sum of the regions', and nothing is split or rounded again. It's an
-estimate if any of theirs is, and has the weakest of their bases.
+estimate if any of theirs is, and has the weakest of their bases. `--country Country` adds these rows
+to the example:
 
     Country,1990,10.7,,missing,20,direct,
     Country,1990,47.9,,withheld+estimated,19,national,
@@ -163,98 +218,46 @@ NAME is taken without the spaces around it. Nothing is written if:
 - a year's counts add up to more than 2^63 - 1 over all regions (1)
 
 ## What's proved, and what's tested
-The proofs start from the links, records and figures that were read, and end at the CSV text of each
-table. They have two limits that several rules share:
+`stet prove` proves these rules for any links, records and figures, from the point where they have
+been read to the CSV text of each table:
+- **No business is lost or invented.** In each region and year, `count` and `partial_count` add up to
+  the published old counts, and the country holds as many as the regions do together.
+- **Each count is split by the right shares.** They come from the region's kept records if those are
+  enough, and otherwise from the country's. Each part is a whole number, less than one away from its
+  exact share. With links, businesses move only along them.
+- **Estimates are marked.** A figure with a part from a split or from thin evidence is marked as
+  estimated, and shows its weakest basis. A new code's `exact` figure is a sum of whole old counts.
+- **An unknown figure is never taken for zero.** If a figure is missing or withheld, or has no row,
+  each new code that it flows to has a blank count, in its region and in the country. So do the links
+  of a code that has several and no kept records, unless its figure is 0. The country has no count in
+  a year for which one of its regions has no table. An old table's cell is only read as a count if it
+  spells that number.
+- **What can't be assigned is shown.** An old code is unassigned just if it has no kept records and
+  doesn't have exactly one link. Its figures get rows of their own, and the report adds them up.
+- **The country is the sum of the regions' rows.** Adding it up is refused just if an old table or a
+  dual-coded row has a region of its name, an old table has one that's recognized as a total, or a
+  year's total is too large.
+- **Totals and unknown codes are no evidence,** if their words are recognized.
+
+It's also proved that no file is written but the output, and `--out` only after both of its checks.
+
+The proofs have these limits:
 - An unassigned old code flows to no new code, unless it has several links. So a count can be `exact`,
   in a region or in the country, and still lack some of that code's businesses.
 - The country is just the regions that the old tables or the kept records name. It's too small if both
   leave one out, and too large if one is a total of others under a name that isn't refused.
+- They cover the runs that finish, and don't rule out a panic. Overflow, and that a split has records
+  to go by, are checked at run time. Totals that are too large are refused as they're read.
 
-**The shares,** proved for any records and links (src/evidence.stet, src/shares.stet):
-- Each record is counted under its own region and codes. With links, it's set aside just if it
-  follows none, and only the kept records decide a share or a basis.
-- Without links, an old code has shares just if it has records, and flows to just the new codes that
-  they reach anywhere in the country. With links, it flows to just those that it's linked to.
-- No record is kept if it has a name that's recognized as a total, or a code that's recognized as
-  not known, and no count flows from or to such a code. Recognizing those words is only tested.
-- A split uses the region's own records if they're enough, and otherwise the country's. Its `basis`
-  is as the table above says.
-- A new code's part of a count is a whole number, less than one away from its exact share. An old
-  code's only link gets the whole count.
+Everything else is only tested, by `stet test --scripts`. That includes:
+- reading the files and the options, and recognizing marks, refused words and an old table's header
+- that a mistake or a refusal stops the run, and that a run which fails leaves `--out` as it was
+- that the output has the right header, and each region's and the country's tables once and in order
+- which parts of a split are rounded up, and so that the whole series is the same without the records
+  that are set aside
+- that `--country` changes nothing in the text of the regions' rows, or in the rest of the report
+- printing the report, and all that it says apart from the unassigned amounts
+- all that `shares` lists
 
-**The figures,** proved for any table and shares (src/recast.stet, src/series.stet):
-- Each region's table is recast with its own shares, with `--country` or without.
-- A new code gets its part of each published count, and nothing else. If it's `exact`, that's the
-  sum of the whole old counts that flow to it.
-- A new code has just the marks of the old figures that flow to it, and their weakest basis. If an
-  old code has several links and no kept records, a count above 0 marks each link as missing.
-
-**A region's rows,** proved of the text in their cells (src/series_rows.stet, src/series_rows_rules.stet):
-- A table has a row for each new code and each unassigned figure, and no others. `count` and
-  `partial_count` together add up to its published old counts.
-- With links, its new codes are just those in the links, and none shows more businesses than the old
-  codes that are linked to it have.
-- A new code that gets a part of a split, or of a count with thin evidence, is marked as estimated.
-- When a figure is missing, withheld or has no row, each new code that it flows to has a blank
-  count. That's marked as withheld if any such figure is, and otherwise as missing. Its
-  `partial_count` is blank too, unless a published count flows there.
-- When an old code has several links and no kept records, each new code that it's linked to has a
-  blank count, unless the old figure is 0.
-- An old code is unassigned just if it has no kept records, and doesn't have exactly one link. Its
-  row shows its number, or a blank and its mark. It gets no row if the old table has none for it.
-- The CSV text reads back as those cells, whatever the names hold (src/csv_text.stet).
-
-**The country,** proved for any tables (src/country.stet, src/country_rules.stet, src/series.stet):
-- Each year's table holds just as many businesses as the regions' do together, counting both `count`
-  and `partial_count`.
-- It has a row for a code just if some region has one that year. The row adds up the regions'
-  numbers, and has their marks and their weakest basis.
-- The only mark that it adds is `missing`, where a region has no table that year, or no row for an
-  unassigned code.
-- If a region's figure is missing or withheld, or has no row or table, the country's count is blank
-  for each new code that the figure flows to, and in any unassigned row of its old code. That goes
-  for a region that's only in the kept records too.
-- It adds nothing to the report's unassigned amounts.
-- Adding it up is refused just if an old table or a dual-coded row has a region with exactly its name,
-  an old table has one that's recognized as a total, or a year's total is too large. No series is
-  written with such a region in the country, or with a kept record under the country's name.
-
-**Also proved:**
-- An old table's cell is only read as a count if it spells that number, so a blank or a mark isn't
-  read as 0. Which marks mean missing or withheld, and storing what was read, are only tested.
-- The report has a line for each old code of the tables that's unassigned, with the sum of its
-  published counts over all regions and years. If any of its rows is missing or withheld, the line
-  says that there's an unknown number.
-- No file is written but the output, and `--out` only once the system has said that it isn't an
-  input, and a search for an old table's header there has found none. That search is only tested.
-  Another program could still move a file between those checks and the save. Standard output isn't
-  checked, so don't redirect it to an input or an old table.
-
-**Only tested:**
-- Reading the files into links, records and tables, and passing on the options.
-- Which words are refused in the dual-coded records and the links, in any case and with any spaces,
-  and that they stop the run with a message. So too an old table's `quality` column.
-- That the header names the right columns, and that each table's text reaches the output once and
-  in order.
-- That the country has a table for each year, and that its name is trimmed, and can't be blank or end
-  in `.csv`.
-- That refusing the country stops the run, with a message and before anything is written.
-- That the whole text of the regions' rows is the same without `--country`, as is the report but for
-  its line about the tables that the country lacks.
-- Which parts of a split are rounded up, and so that the whole series is the same without the records
-  that are set aside.
-- Printing the report, the reason that it gives for an unassigned code, and its lines about unread
-  columns, records that were set aside, regions with no records, figures with no row and tables that
-  the country lacks.
-- The rows that `shares` lists, and how it rounds.
-- That a run which fails leaves the output file as it was.
-
-The series, the country, the report and the list of shares are compared with plain models on generated files,
-with links and without.
-
-**Checked at run time:** overflow, and that a split has records to go by. The proofs about results
-cover the runs that finish, and don't rule out a panic. Totals that are too large are refused as
-they're read.
-
-The inputs are held in memory. 10 million old figures and 3 million records took 9 seconds and 1 GB.
-With links, they took no more. The country added about a second.
+The tests also compare the series, the country, the report and the list of shares with plain models on
+generated files, with links and without.

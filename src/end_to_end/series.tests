@@ -1,5 +1,5 @@
 // The series and its report, without links or a country.
-import server/scenarios { CommandResult, read_file, run_command }
+import server/scenarios { CommandResult, read_file, run_command, write_file }
 import ../main { expected_report, expected_series, header, with_tool, write_figures, write_records }
 
 test "the series is printed, or saved" with scenarios {
@@ -8,6 +8,21 @@ test "the series is printed, or saved" with scenarios {
       == CommandResult { stdout: expected_series, stderr: expected_report }
     expect run_command("series -d dual old -o new") == CommandResult { stderr: expected_report }
     expect read_file("new") == expected_series
+  })
+}
+
+const readme: [u8] = embed "../../README.md"
+const example_dual: [u8] = embed "../../example/dual.csv"
+const example_old: [u8] = embed "../../example/old.csv"
+
+test "README.md shows the example's files, and just what its command prints" with scenarios {
+  with_tool(() => {
+    write_file("dual", example_dual)
+    write_file("old", example_old)
+    result = run_command("series --dual dual old")
+    for shown in [example_dual, example_old, result.stdout.bytes, result.stderr.bytes] {
+      expect readme.contains(concat(["```\n", shown, "```\n"]))
+    }
   })
 }
 
