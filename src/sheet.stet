@@ -1,5 +1,4 @@
 // Reads a CSV file whose first row names its columns, and says where any mistake is.
-import arrays
 import csv
 import unicode
 
@@ -55,7 +54,9 @@ pub fn Sheet.column(self, name: Str) -> Column {
 
 // The columns with these names, in the same order.
 pub fn Sheet.columns<n>(self, names: [Text; n]) -> [Column; n] {
-  arrays.map(names, name => @column(name))
+  var columns = [Column { name: "", position: 0 }; n]
+  for at, name in names { columns[at] = @column(name) }
+  columns
 }
 
 // The headings of all but these columns, in the file's order.
